@@ -1,0 +1,171 @@
+// Expands the figures in a presenter's words, and counts the words that result.
+import unicode
+import ./numerals { Nameable }
+
+// How a figure is said, and the text that follows it.
+type Reading { words: Text, rest: Str }
+
+// A number as it's written. `whole` may have commas in it, and `decimals` may be empty.
+type Number { whole: Str, decimals: Str, rest: Str }
+
+const digits = ascii_set("0123456789")
+
+fn count_digits(text: Str) -> Size { text.bytes.skip(0, digits) }
+
+fn starts_with_letter(text: Str) -> Bool {
+  var rest = text
+  rest.next_char() is some(first) and unicode.is_letter(first)
+}
+
+// Strips a suffix such as the "st" of "1st", unless it's only the start of a longer word.
+fn strip_word(text: Str, word: Str) -> Str? {
+  start = try text.slice(0, word.size)
+  rest = text[word.size..]
+  if start.equals_no_case_ascii(word) and not starts_with_letter(rest) { rest } else { none }
+}
+
+fn scan_number(text: Str) -> Number? {
+  var end = count_digits(text)
+  if 1 <= end <= 3 {
+    while text.get(end) == ',' and count_digits(text[end + 1..]) == 3 { end += 4 }
+  }
+
+  whole = text[..end]
+  if text[end..].strip_prefix(".") is some(after) and count_digits(after) > 0 {
+    size = count_digits(after)
+    return Number {
+      whole: if end == 0 { "0" } else { whole },
+      decimals: after[..size],
+      rest: after[size..],
+    }
+  }
+
+  if end == 0 { none } else { Number { whole, decimals: "", rest: text[end..] } }
+}
+
+// Returns none for a code such as 007, and for a number that's too long to name.
+fn Number.whole_value(self) -> Nameable? {
+  if @whole.size > 1 and @whole.starts_with("0") { return none }
+  Nameable.of(try @whole.replace(",", "").parse_digits(10))
+}
+
+fn Number.as_quantity(self) -> Text {
+  whole = match @whole_value() {
+    some(value) => numerals.cardinal(value)
+    none => numerals.digit_by_digit(@whole.replace(",", ""))
+  }
+
+  if @decimals.is_empty() { whole } else { "{whole} point {numerals.digit_by_digit(@decimals)}" }
+}
+
+fn Number.as_year_or_quantity(self) -> Text {
+  if @whole.size == 4
+      and @decimals.is_empty()
+      and @whole_value() is some(value)
+      and 1100 <= value <= 2099 {
+    return numerals.year(value)
+  }
+
+  @as_quantity()
+}
+
+const units: List<(Text, Text)> = [
+  ("%", "per cent"),
+  ("°C", "degrees Celsius"),
+  ("°F", "degrees Fahrenheit"),
+  ("°", "degrees"),
+]
+
+fn read_measure(number: Number) -> Reading? {
+  for (symbol, name) in units {
+    if number.rest.trim_prefix(" ").strip_prefix(symbol) is some(rest) {
+      return Reading { words: "{number.as_quantity()} {name}", rest }
+    }
+  }
+
+  none
+}
+
+fn read_ordinal(number: Number) -> Reading? {
+  for suffix in ["st", "nd", "rd", "th"] {
+    if strip_word(number.rest, suffix) is some(rest) {
+      return Reading { words: numerals.ordinal(number.as_quantity()), rest }
+    }
+  }
+
+  none
+}
+
+fn read_plural(number: Number) -> Reading? {
+  rest = try strip_word(number.rest, "s")
+  Reading { words: numerals.plural(number.as_year_or_quantity()), rest }
+}
+
+fn read_unsigned(text: Str) -> Reading? {
+  number = try scan_number(text)
+  read_measure(number)
+    else read_ordinal(number)
+    else read_plural(number)
+    else Reading { words: number.as_year_or_quantity(), rest: number.rest }
+}
+
+// What comes before a figure, which decides what a dash in front of it means.
+type Context = space | figure | other
+
+fn read_figure(text: Str, context: Context) -> Reading? {
+  // A full stop may end a sentence, so it only starts a figure such as .5 after a space.
+  if text.starts_with(".") and context is not :space { return none }
+
+  after_dash = text.strip_prefix("-") else text.strip_prefix("–") else text.strip_prefix("−")
+  unsigned = after_dash else return read_unsigned(text)
+  dash = match context {
+    :space => "minus"
+    :figure => " to"
+    :other => return none  // It's a hyphen, as in COVID-19.
+  }
+
+  reading = try read_unsigned(unsigned)
+  Reading { words: "{dash} {reading.words}", rest: reading.rest }
+}
+
+// Returns the text with each figure replaced by the words that a presenter would say.
+pub fn spell(text: Str) -> Text {
+  var spelled = "", rest = text, context = Context.space, follows_letter = false
+  loop {
+    if read_figure(rest, context) is some(reading) {
+      if follows_letter and not reading.words.starts_with(" ") { spelled.push(' ') }
+      spelled.add(reading.words)
+      rest = reading.rest
+      if starts_with_letter(rest) { spelled.push(' ') }
+      context = :figure
+      follows_letter = true
+    } else {
+      next = rest.next_char() else return spelled
+      spelled.push_char(next)
+      context = if next.is_space() or next is '(' | '"' | '“' { :space } else { :other }
+      follows_letter = unicode.is_letter(next)
+    }
+  }
+}
+
+// An apostrophe, an accent or a soft hyphen doesn't end a word.
+fn continues_word(c: Char) -> Bool {
+  c is '\'' | '’' or unicode.category(c) is :nonspacing_mark | :spacing_mark | :format
+}
+
+// Counts the words that are said. A hyphen separates words, so "25", "twenty-five" and
+// "twenty five" all take the same time.
+pub fn count_words(text: Str) -> Size {
+  var count = 0, is_in_word = false
+  for c in spell(text).chars {
+    if unicode.is_letter(c) {
+      if not is_in_word { count += 1 }
+      is_in_word = true
+    } else if not continues_word(c) {
+      if c is '&' | '+' | '=' | '@' { count += 1 }
+      is_in_word = false
+    }
+  }
+
+  count
+}

@@ -1,0 +1,53 @@
+test "quantities" {
+  expect spell("Some 1,250 homes.") == "Some one thousand two hundred and fifty homes."
+  expect spell("3.14, then 2.") == "three point one four, then two."
+  expect spell("up .5") == "up zero point five"
+  expect spell("It ended.5 left") == "It ended.five left"
+  expect spell("1,2,3") == "one,two,three"
+}
+
+test "a year has four digits and no comma" {
+  expect spell("1984") == "nineteen eighty-four"
+  expect spell("1,984") == "one thousand nine hundred and eighty-four"
+  expect spell("2100") == "two thousand one hundred"
+  expect spell("the 1990s and '80s") == "the nineteen nineties and 'eighties"
+}
+
+test "codes and very long numbers are read a digit at a time" {
+  expect spell("0800") == "zero eight zero zero"
+  expect count_words("9".repeat(40)) == 40
+}
+
+test "ordinals and measures" {
+  expect spell("21st, 2ND") == "twenty-first, second"
+  expect spell("5stars") == "five stars"
+  expect spell("3.5% or 1200 %") == "three point five per cent or one thousand two hundred per cent"
+  expect spell("30°C") == "thirty degrees Celsius"
+}
+
+test "a dash is a sign, a range or a hyphen" {
+  expect spell("to -5°") == "to minus five degrees"
+  expect spell("10–15%") == "ten to fifteen per cent"
+  expect spell("COVID-19") == "COVID-nineteen"
+  expect spell("a 45-year-old - 3 times") == "a forty-five-year-old - three times"
+}
+
+expect spell("M25 and A1M") == "M twenty-five and A one M"
+
+test "counts words and not punctuation" {
+  expect count_words("Good evening — it's “Zoë’s” day...") == 5
+  expect count_words(each("25", "twenty-five", "twenty five", "U.S.")) == 2
+  expect count_words("Zoe\u{308}lle") == 1
+  expect count_words("M&S") == 3
+  expect count_words(each("", " ... ", "' - '")) == 0
+}
+
+// Pieces that make many kinds of figure when they're put side by side.
+const fragments = ["1", "0", "20", "000", ",", ".", "-", "–", " ", "%", "°", "th", "s", "é"]
+
+test "no digit is left, and spelling again changes nothing" (choices: List<u8>, noise: Text) {
+  text = choices.map(choice => fragments[Int(choice) % fragments.size]).join("") + noise
+  spelled = spell(text)
+  expect not spelled.bytes.any(byte => byte.is_digit())
+  expect spell(spelled) == spelled
+}
