@@ -76,10 +76,12 @@ const units: List<(Text, Text)> = [
   ("°", "degrees"),
 ]
 
-fn read_measure(number: Number) -> Reading? {
+fn read_measure(amount: Str, text: Str) -> Reading? {
+  from text
+
   for (symbol, name) in units {
-    if number.rest.trim_prefix(" ").strip_prefix(symbol) is some(rest) {
-      return Reading { words: "{number.as_quantity()} {name}", rest }
+    if text.trim_prefix(" ").strip_prefix(symbol) is some(rest) {
+      return Reading { words: "{amount} {name}", rest }
     }
   }
 
@@ -101,12 +103,120 @@ fn read_plural(number: Number) -> Reading? {
   Reading { words: numerals.plural(number.as_year_or_quantity()), rest }
 }
 
-fn read_unsigned(text: Str) -> Reading? {
+fn strip_dash(text: Str) -> Str? {
+  text.strip_prefix("-") else text.strip_prefix("–") else text.strip_prefix("−")
+}
+
+table Currency | symbol: Str | small_unit: Str | small_units: Str {
+  pound        | "£"         | "penny"         | "pence"
+  dollar       | "$"         | "cent"          | "cents"
+  euro         | "€"         | "cent"          | "cents"
+}
+
+table Magnitude | abbreviation: Str {
+  thousand      | "k"
+  million       | "m"
+  billion       | "bn"
+  trillion      | "tn"
+}
+
+fn read_magnitude(text: Str) -> Reading? {
+  for magnitude in Magnitude.all {
+    after = strip_word(text, magnitude.abbreviation)
+      else strip_word(text.trim_prefix(" "), magnitude.name)
+    if after is some(rest) { return Reading { words: magnitude.name, rest } }
+  }
+
+  none
+}
+
+fn Currency.name_for(self, amount: Str) -> Text {
+  if amount == "one" { "one {@name}" } else { "{amount} {@name}s" }
+}
+
+// Reads 4.50 as "four pounds fifty", and 0.50 as "fifty pence".
+fn Currency.price(self, number: Number) -> Text? {
+  if number.decimals.size != 2 { return none }
+  whole = try number.whole_value()
+  change = try number.decimals.parse_digits(10)
+  if change == 0 { return @name_for(numerals.cardinal(whole)) }
+  if whole > 0 {
+    return "{@name_for(numerals.cardinal(whole))} {numerals.cardinal(change)}"
+  }
+
+  "{numerals.cardinal(change)} {if change == 1 { @small_unit } else { @small_units }}"
+}
+
+// The currency is written first but said last, so £5-10m is "five to ten million pounds".
+fn read_money(text: Str) -> Reading? {
+  currency = try Currency.all.first_where(currency => text.starts_with(currency.symbol))
+  number = try scan_number(text[currency.symbol.size..])
+  var amount = number.as_quantity(), rest = number.rest, price = currency.price(number)
+  if strip_dash(rest) is some(after) and scan_number(after) is some(upper) {
+    amount.add(" to {upper.as_quantity()}")
+    rest = upper.rest
+    price = none
+  }
+
+  if read_magnitude(rest) is some(magnitude) {
+    return Reading { words: currency.name_for("{amount} {magnitude.words}"), rest: magnitude.rest }
+  }
+
+  Reading { words: price else currency.name_for(amount), rest }
+}
+
+fn starts_with_am_or_pm(text: Str) -> Bool {
+  ["am", "pm", "a.m", "p.m"].any(word => strip_word(text.trim_prefix(" "), word) is not none)
+}
+
+// Reads 18:05, or 6.30pm. Without its am or pm, 6.30 is a decimal.
+fn read_clock_time(text: Str) -> Reading? {
+  size = count_digits(text)
+  if size is not 1..=2 or text.get(size) is not some(':' | '.') { return none }
+  after = text[size + 1..]
+  if count_digits(after) != 2 { return none }
+  hours = try text[..size].parse_digits(10)
+  minutes = try after[..2].parse_digits(10)
+  rest = after[2..]
+  has_am_or_pm = starts_with_am_or_pm(rest)
+  if hours > 23 or minutes > 59 or (text[size] == '.' and not has_am_or_pm) { return none }
+
+  hour = numerals.cardinal(hours)
+  if minutes == 0 and has_am_or_pm { return Reading { words: hour, rest } }
+  if minutes == 0 and 1 <= hours <= 12 { return Reading { words: "{hour} o'clock", rest } }
+  Reading { words: "{hour} {numerals.second_half(minutes)}", rest }
+}
+
+const fractions: List<(Text, Text)> = [
+  ("½", "a half"),
+  ("⅓", "a third"),
+  ("⅔", "two thirds"),
+  ("¼", "a quarter"),
+  ("¾", "three quarters"),
+]
+
+fn read_fraction(text: Str) -> Reading? {
+  (symbol, words) = try fractions.first_where(((symbol, _)) => text.starts_with(symbol))
+  rest = text[symbol.size..]
+  read_measure(words, rest) else Reading { words, rest }
+}
+
+fn read_mixed_number(number: Number) -> Reading? {
+  fraction = try read_fraction(number.rest)
+  Reading { words: "{number.as_quantity()} and {fraction.words}", rest: fraction.rest }
+}
+
+fn read_number(text: Str) -> Reading? {
   number = try scan_number(text)
-  read_measure(number)
+  read_measure(number.as_quantity(), number.rest)
     else read_ordinal(number)
     else read_plural(number)
+    else read_mixed_number(number)
     else Reading { words: number.as_year_or_quantity(), rest: number.rest }
+}
+
+fn read_unsigned(text: Str) -> Reading? {
+  read_money(text) else read_clock_time(text) else read_fraction(text) else read_number(text)
 }
 
 // What comes before a figure, which decides what a dash in front of it means.
@@ -116,8 +226,7 @@ fn read_figure(text: Str, context: Context) -> Reading? {
   // A full stop may end a sentence, so it only starts a figure such as .5 after a space.
   if text.starts_with(".") and context is not :space { return none }
 
-  after_dash = text.strip_prefix("-") else text.strip_prefix("–") else text.strip_prefix("−")
-  unsigned = after_dash else return read_unsigned(text)
+  unsigned = strip_dash(text) else return read_unsigned(text)
   dash = match context {
     :space => "minus"
     :figure => " to"

@@ -32,6 +32,25 @@ test "a dash is a sign, a range or a hyphen" {
   expect spell("a 45-year-old - 3 times") == "a forty-five-year-old - three times"
 }
 
+test "money" {
+  expect spell("£1, $1999 or €2")
+    == "one pound, one thousand nine hundred and ninety-nine dollars or two euros"
+  expect spell("£4.50 £4.00 £0.50 $0.01") == "four pounds fifty four pounds fifty pence one cent"
+  expect spell(each("£3.25m", "£3.25 million")) == "three point two five million pounds"
+  expect spell("$5-10bn") == "five to ten billion dollars"
+  expect spell("£5-£10 more") == "five pounds to ten pounds more"
+  expect spell("a US$2k-a-day loss of -£3")
+    == "a US two thousand dollars-a-day loss of minus three pounds"
+}
+
+test "clock times" {
+  expect spell("18:05, 18:00, 06:00") == "eighteen oh five, eighteen hundred, six o'clock"
+  expect spell("6.30pm, 7:00 a.m., 8pm") == "six thirty pm, seven a.m., eight pm"
+  expect spell("6.30 amps") == "six point three zero amps"
+  expect spell("50:50") == "fifty:fifty"
+}
+
+expect spell("2½% or ¾") == "two and a half per cent or three quarters"
 expect spell("M25 and A1M") == "M twenty-five and A one M"
 
 test "counts words and not punctuation" {
@@ -43,7 +62,10 @@ test "counts words and not punctuation" {
 }
 
 // Pieces that make many kinds of figure when they're put side by side.
-const fragments = ["1", "0", "20", "000", ",", ".", "-", "–", " ", "%", "°", "th", "s", "é"]
+const fragments = [
+  "1", "0", "20", "000", ",", ".", "-", "–", " ", "%", "°", "th", "s", "é", "£", "m", ":", "pm",
+  "½",
+]
 
 test "no digit is left, and spelling again changes nothing" (choices: List<u8>, noise: Text) {
   text = choices.map(choice => fragments[Int(choice) % fragments.size]).join("") + noise
