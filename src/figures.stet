@@ -17,6 +17,9 @@ fn starts_with_letter(text: Str) -> Bool {
   rest.next_char() is some(first) and unicode.is_letter(first)
 }
 
+// There can be several spaces before a unit, where a hint or a direction has been taken out.
+fn skip_spaces(text: Str) -> Str { unicode.split_prefix_where(text, c => c.is_space()).1 }
+
 // Strips a suffix such as the "st" of "1st", unless it's only the start of a longer word.
 fn strip_word(text: Str, word: Str) -> Str? {
   start = try text.slice(0, word.size)
@@ -80,7 +83,7 @@ fn read_measure(amount: Str, text: Str) -> Reading? {
   from text
 
   for (symbol, name) in units {
-    if text.trim_prefix(" ").strip_prefix(symbol) is some(rest) {
+    if skip_spaces(text).strip_prefix(symbol) is some(rest) {
       return Reading { words: "{amount} {name}", rest }
     }
   }
@@ -122,8 +125,8 @@ table Magnitude | abbreviation: Str {
 
 fn read_magnitude(text: Str) -> Reading? {
   for magnitude in Magnitude.all {
-    after = strip_word(text, magnitude.abbreviation)
-      else strip_word(text.trim_prefix(" "), magnitude.name)
+    after =
+      strip_word(text, magnitude.abbreviation) else strip_word(skip_spaces(text), magnitude.name)
     if after is some(rest) { return Reading { words: magnitude.name, rest } }
   }
 
@@ -166,7 +169,7 @@ fn read_money(text: Str) -> Reading? {
 }
 
 fn starts_with_am_or_pm(text: Str) -> Bool {
-  ["am", "pm", "a.m", "p.m"].any(word => strip_word(text.trim_prefix(" "), word) is not none)
+  ["am", "pm", "a.m", "p.m"].any(word => strip_word(skip_spaces(text), word) is not none)
 }
 
 // Reads 18:05, or 6.30pm. Without its am or pm, 6.30 is a decimal.
