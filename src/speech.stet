@@ -10,7 +10,11 @@ pub data Presenter { name: Text, pace: Pace }
 // A hint is written {like this}, and a direction [like this]. Both keep their brackets.
 pub type Piece = words(Text) | hint(Text) | direction(Text)
 
-pub data Speech { presenter: Presenter, pieces: List<Piece> }
+pub type Speech {
+  pub readonly presenter: Presenter,
+  pub readonly pieces: List<Piece>,
+  pub readonly length: Length,
+}
 
 pub table BracketError | message: Str {
   unclosed             | "a [direction] or \{hint} isn't closed before the next bracket or the paragraph's end"
@@ -67,20 +71,26 @@ fn reading_time(words: Size, pace: Pace) -> Length {
   words * clock.minute / pace
 }
 
-pub fn Speech.length(self) -> Length {
-  reading_time(count_words(@pieces.filter(piece => piece is :words(_))), @presenter.pace)
+fn time_to_read(pieces: [Piece], pace: Pace) -> Length {
+  reading_time(count_words(pieces.filter(piece => piece is :words(_))), pace)
 }
 
 pub proof fn hints_and_directions_add_no_time(
-  speech: Speech,
-  at: Size,
+  plain: [Piece],
+  marked: [Piece],
   aside: Piece,
-  marked: Speech,
+  at: Size,
+  pace: Pace,
 ) {
   require aside is :hint(_) | :direction(_)
-  require at <= speech.pieces.size
-  require marked.pieces == speech.pieces[..at] + [aside] + speech.pieces[at..]
-  require marked.presenter == speech.presenter
+  require at <= plain.size and marked == plain[..at] + [aside] + plain[at..]
 
-  claim marked.length() == speech.length()
+  claim time_to_read(marked, pace) == time_to_read(plain, pace)
+}
+
+pub fn Speech.new(take presenter: Presenter, take pieces: List<Piece>) -> Speech {
+  claim result.length == time_to_read(result.pieces, result.presenter.pace)
+
+  length = time_to_read(pieces, presenter.pace)
+  Speech { presenter, pieces, length }
 }

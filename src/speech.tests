@@ -1,7 +1,6 @@
 // At this pace, each word takes a second.
 fn seconds_to_read(paragraph: Str) -> Int {
-  speech = Speech { presenter: Presenter { name: "A", pace: 60 }, pieces: split_pieces(paragraph) }
-  speech.length() / clock.second
+  Speech(Presenter { name: "A", pace: 60 }, split_pieces(paragraph)).length / clock.second
 }
 
 test "splits a paragraph at its brackets" {
