@@ -91,6 +91,8 @@ pub fn split_label(line: Str) -> Label? {
       asides.push_char(c)
       is_in_brackets = c is not ']' | '}'
     } else if c == ':' {
+      is_clock_time = name.bytes.last() is some('0'..='9') and rest.get(0) is some('0'..='9')
+      if is_clock_time { return none }
       return Label { name: unicode.trim(name), rest: unicode.trim("{asides}{rest}") }
     } else {
       name.push_char(c)

@@ -23,5 +23,5 @@ test "says how a bad marker should be written" {
 test "finds the name at the start of a line" {
   expect split_label("ANNA: At 6:30") == Label { name: "ANNA", rest: "At 6:30" }
   expect split_label("[GFX: map] ANNA: Hello") == Label { name: "ANNA", rest: "[GFX: map] Hello" }
-  expect split_label("Hello [GFX: map]") is none
+  expect split_label(each("Hello [GFX: map]", "AT 6:30")) is none
 }

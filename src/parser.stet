@@ -1,0 +1,168 @@
+// Reads a marked script, and stops at its first mistake.
+import unicode
+import ./clock
+import ./markers { Marker }
+import ./script { Heading, Passage, Script, Segment }
+import ./speech { Presenter, Speech }
+import ./story { Item, Paragraph, Pictures }
+
+pub data Mistake { line: Int, message: Text }
+
+// Something that began on an earlier line and hasn't ended yet.
+type Open<T> { line: Int, value: T }
+
+type OpenStory { heading: Heading, speaker: Presenter? = none, items: List<Item> = [] }
+
+type Stage = before_start | on_air(since: Int) | finished
+
+type Parser {
+  line: Int = 0,
+  stage: Stage = :before_start,
+  script: Script = Script { title: none, segments: [] },
+  presenters: Map<Text, Presenter> = Map(),
+  passages: List<Passage> = [],
+  story: OpenStory? = none,
+  pictures: Open<Pictures>? = none,
+  paragraph: Open<Text>? = none,
+}
+
+fn Parser.mistake(self, message: Str) -> Mistake { Mistake { line: @line, message } }
+
+fn Parser.add_item(edit self, take item: Item, line: Int) {
+  edit story = @story else fail Mistake { line, message: "this needs a @story above it" }
+  story.items.push(item)
+}
+
+fn Parser.read_paragraph(self, text: Str, line: Int) -> Paragraph {
+  pieces = speech.split_pieces(text) catch e { fail Mistake { line, message: e.message } }
+  if not speech.has_words(pieces) { return :directions(text) }
+  story = @story else fail Mistake { line, message: "this needs a @story above it" }
+  speaker = story.speaker
+    else fail Mistake { line, message: "a story's first words need a presenter, as in ANNA: Hello" }
+  :speech(Speech(speaker, pieces))
+}
+
+fn Parser.end_paragraph(edit self) {
+  open = @paragraph.take() else return
+  paragraph = @read_paragraph(open.value, open.line)
+  if edit @pictures is some(pictures) {
+    pictures.value.paragraphs.push(paragraph)
+  } else {
+    @add_item(:live(paragraph), open.line)
+  }
+}
+
+fn Parser.add_text(edit self, text: Str) {
+  if edit @paragraph is some(open) {
+    open.value.add(" {text}")
+  } else if not text.is_empty() {
+    @paragraph = Open { line: @line, value: copy text }
+  }
+}
+
+// A misspelled name is refused, or its words would be timed at the last speaker's pace.
+fn Parser.find_presenter(self, name: Str) -> Presenter? {
+  if @presenters.get(name) is some(presenter) { return presenter }
+  capitals = unicode.upper(unicode.trim(name.cut('(').0))
+  if @presenters.has(capitals) { fail @mistake("write this presenter's name as {capitals}:") }
+  if markers.is_in_capitals(name) {
+    fail @mistake("{name} has no @presenter line. If it's to be read, put the reader's name first")
+  }
+
+  none
+}
+
+fn Parser.add_copy(edit self, line: Str) {
+  label = markers.split_label(line) else return @add_text(line)
+  presenter = @find_presenter(label.name) else return @add_text(line)
+  @end_paragraph()
+  edit story = @story else fail @mistake("this needs a @story above it")
+  story.speaker = presenter
+  @add_text(label.rest)
+}
+
+fn Parser.end_story(edit self) {
+  story = @story.take() else return
+  @passages.push(Passage { heading: story.heading, items: story.items })
+}
+
+fn Parser.segment_start(self) -> Int {
+  :on_air(start) = @stage else fail @mistake("this needs a @start above it")
+  start
+}
+
+// Returns when the segment ends.
+fn Parser.end_segment(edit self, time_of_day: Int, ending: Str) -> Int {
+  @end_story()
+  start = @segment_start()
+  deadline = clock.next_time(time_of_day, start)
+    else fail @mistake("this time isn't in the twelve hours from {clock.show_time(start)}")
+  @script.segments.push(Segment { start, passages: replace(edit @passages, []), deadline, ending })
+  deadline
+}
+
+fn Parser.end_block(edit self) {
+  pictures = @pictures.take() else fail @mistake("there's nothing for this @end to end")
+  @add_item(:pictures(pictures.value), pictures.line)
+}
+
+fn Parser.add_marker(edit self, take marker: Marker) {
+  if @pictures is some(open) and marker is not :end {
+    fail @mistake("the @pictures on line {open.line} need an @end before this")
+  }
+
+  match take marker {
+    :programme(title) => {
+      if @script.title is not none { fail @mistake("there's already a @programme") }
+      @script.title = title
+    }
+    :presenter(presenter) => {
+      if @presenters.has(presenter.name) { fail @mistake("{presenter.name} already has a pace") }
+      @presenters[presenter.name] = presenter
+    }
+    :start(time) => {
+      if @stage is not :before_start { fail @mistake("there's already a @start") }
+      @stage = :on_air(time)
+    }
+    :story(title) => {
+      _ = @segment_start()
+      @end_story()
+      @story = OpenStory { heading: Heading { title, line: @line } }
+    }
+    :clip(clip) => @add_item(:clip(clip), @line)
+    :pictures(pictures) => @pictures = Open { line: @line, value: pictures }
+    :end => @end_block()
+    :fixed_break(time, length, title) => {
+      deadline = @end_segment(time, if title.is_empty() { "Break" } else { "Break: {title}" })
+      @stage = :on_air(deadline + length)
+    }
+    :finish(time) => {
+      _ = @end_segment(time, "Finish")
+      @stage = :finished
+    }
+  }
+}
+
+fn Parser.add_line(edit self, bytes: [u8]) {
+  @line += 1
+  line = unicode.trim(bytes.utf8() else fail @mistake("this line isn't UTF-8"))
+  if line.bytes.any(byte => (byte < ' ' and byte != '\t') or byte == 127) {
+    fail @mistake("this line has a control character in it")
+  }
+
+  if line.starts_with("//") { return }
+  if line.is_empty() { return @end_paragraph() }
+  if @stage is :finished { fail @mistake("nothing can follow the @finish") }
+  if not line.starts_with("@") { return @add_copy(line) }
+
+  @end_paragraph()
+  @add_marker(markers.parse(line) catch e { fail @mistake(e.message) })
+}
+
+pub fn parse(source: [u8]) -> Script {
+  var parser = Parser {}
+  text = source.strip_prefix("\u{feff}") else source
+  for line in (text.strip_suffix("\n") else text).split('\n') { parser.add_line(line) }
+  if parser.stage is not :finished { fail parser.mistake("the script has to end with a @finish") }
+  parser.script
+}

@@ -1,0 +1,64 @@
+import ./clock { minute, second }
+
+// Wraps some lines, of which the first is line 5. ANNA takes a second a word, and BEN half that.
+fn in_story(lines: Str) -> Text {
+  "@presenter ANNA 60\n@presenter BEN 120\n@start 0:00:00\n@story One\n{lines}\n@finish 0:10:00\n"
+}
+
+fn passages_of(lines: Str) -> List<Passage> { parse(in_story(lines)).segments[0].passages }
+
+fn item_seconds(lines: Str) -> List<Int> {
+  passages_of(lines).flat_map(passage => passage.items.map(item => item.length() / second))
+}
+
+fn mistake_in(source: [u8]) -> Text {
+  _ = parse(source) catch e { return "{e.line}: {e.message}" }
+  "no mistake"
+}
+
+test "a paragraph ends at a blank line, a name or a marker" {
+  expect item_seconds("ANNA: a b\n// not read\nc\n\nd\nBEN:\ne f g h\n@clip 0:09\ni j")
+    == [3, 1, 2, 9, 1]
+  expect item_seconds("[CAM 1]\nANNA: a [a long\ndirection] b\n[CAM 2] BEN: c d") == [0, 2, 1]
+  expect item_seconds("ANNA: a\nTonight: b") == [3]
+}
+
+test "pictures hold the paragraphs that are read over them" {
+  expect item_seconds("@pictures 0:02\nANNA: a b\nBEN: c d\n@end\ne f") == [3, 1]
+}
+
+test "a segment starts when the break before it ends, even after midnight" {
+  segments = parse("\u{feff}@start 23:50:00\r\n@break 23:59:00 2:00\r\n@finish 00:10:00").segments
+  expect segments.map(segment => (segment.start / minute, segment.deadline / minute))
+    == [(1430, 1439), (1441, 1450)]
+}
+
+test "each story has a passage" {
+  expect passages_of("@story One").map(passage => passage.heading.line) == [4, 5]
+}
+
+test "a mistake in a story names its line" {
+  for (lines, start) in [
+    ("Hello", "5: a story's first words need a presenter"),
+    ("ANNA: a\n@story Two\nb", "7: a story's first words need a presenter"),
+    ("ANNA: a\nBENN: b", "6: BENN has no @presenter line"),
+    ("ANNA: a\nBen: b", "6: write this presenter's name as BEN:"),
+    ("ANNA: a\nBEN (off camera): b", "6: write this presenter's name as BEN:"),
+    ("ANNA: a [b\nc", "5: a [direction] or \{hint} isn't closed"),
+    ("ANNA: \u{1b}[0m", "5: this line has a control character"),
+    ("@pictures 0:05\n@clip 0:05", "6: the @pictures on line 5 need an @end"),
+    ("@end", "5: there's nothing for this @end to end"),
+    ("@presenter BEN 1", "5: BEN already has a pace"),
+    ("@start 0:00:00", "5: there's already a @start"),
+    ("@programme A\n@programme B", "6: there's already a @programme"),
+    ("@break 0:01:00 0:00\n@clip 0:05", "6: this needs a @story above it"),
+    ("@break 0:09:00 1:01", "6: this time isn't in the twelve hours from 00:10:01"),
+    ("@finish 0:09:00", "6: nothing can follow the @finish"),
+  ] {
+    expect mistake_in(in_story(lines)).first_bytes(start.size) == start
+  }
+}
+
+expect mistake_in("") == "1: the script has to end with a @finish"
+expect mistake_in("@story One") == "1: this needs a @start above it"
+expect mistake_in([10, 255]) == "2: this line isn't UTF-8"

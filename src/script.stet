@@ -1,0 +1,16 @@
+// A whole script, once it has been read.
+import ./clock { Length }
+import ./story { Item }
+
+// The line tells apart two stories that have the same title.
+pub data Heading { title: Text, line: Int }
+
+// A run of one story's items. Every story has at least one passage, even if that's empty.
+pub data Passage { heading: Heading, items: List<Item> }
+
+// What's on air between two fixed times. It ends with a break, or with the finish.
+pub data Segment { start: Int, passages: List<Passage>, deadline: Int, ending: Text }
+
+pub data Script { title: Text?, segments: List<Segment> }
+
+pub fn Passage.length(self) -> Length { @items.sum(item => item.length()) }
