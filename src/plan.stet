@@ -6,6 +6,8 @@ import ./script { Segment }
 pub type Outcome = over(Int) | on_time | under(Int)
 
 pub data Plan {
+  segment: Segment,
+
   // These have an entry for each of the segment's passages.
   lengths: List<Length>,
   latest_starts: List<Int>,
@@ -53,6 +55,7 @@ fn outcome_of(length: Int, available: Int) -> Outcome {
 pub fn Plan.new(segment: Segment) -> Plan {
   lengths = segment.passages.map(passage => passage.length())
   Plan {
+    segment,
     lengths,
     latest_starts: latest_starts(lengths, segment.deadline),
     outcome: outcome_of(lengths.sum(), segment.deadline - segment.start),

@@ -1,0 +1,65 @@
+// These tests run the real main on a simulated machine.
+import server/scenarios { CommandResult, run_command }
+
+// ANNA takes half a second a word.
+const bulletin = """
+  @programme The Six
+  @presenter ANNA 120
+  @start 18:00:00
+  @story Floods
+  [CAM 1]
+  ANNA: Some 250 homes in Looe \{LOO} are flooded.
+  @clip 0:40 Flood report
+  @story Prices
+  @pictures 0:10 Shops
+  ANNA: Prices rose 3.5%.
+  @end
+  @break 18:01:00 2:00 Adverts
+  @story Weather
+  @clip 1:00
+  @finish 18:04:00
+  """
+
+fn with_tool(scene: fn()) {
+  scenarios.run(main, autostart: false, files: [("news.txt", bulletin)], scene)
+}
+
+test "prints a latest start for every story" with scenarios {
+  sheet = """
+    The Six
+
+    18:00:00 to 18:01:00 (Break: Adverts)
+    Story   Length  Latest start
+    Floods  0:45.0      18:00:05
+    Prices  0:10.0      18:00:50
+    Fits, with 5 seconds to fill.
+
+    18:03:00 to 18:04:00 (Finish)
+    Story    Length  Latest start
+    Weather  1:00.0      18:03:00
+    On time.
+
+    """
+  with_tool(() => {
+    expect run_command("news.txt") == CommandResult { stdout: sheet }
+    expect run_command("-", input: bulletin) == CommandResult { stdout: sheet }
+  })
+}
+
+test "time to fill in one segment doesn't cover an overrun in another" with scenarios {
+  with_tool(() => {
+    result = run_command("-", input: bulletin.replace("@clip 1:00", "@clip 1:01"))
+    expect result.exit_code == 1
+    expect result.stdout.ends_with("OVERRUN of 1 second.\n")
+  })
+}
+
+test "bad input exits with 2" with scenarios {
+  with_tool(() => {
+    expect run_command("none")
+      == CommandResult { exit_code: 2, stderr: "backtime: none: no such file or folder\n" }
+    expect run_command("-", input: "\n@oops")
+      == CommandResult { exit_code: 2, stderr: "backtime: line 2: @oops isn't a marker\n" }
+    expect run_command("").exit_code == 2
+  })
+}
