@@ -1,6 +1,7 @@
 // Reads one line of a script that says who's speaking, or that begins with @.
 import unicode
 import ./clock { Length }
+import ./script { Priority }
 import ./speech { Pace, Presenter }
 import ./story { Clip, Pictures }
 
@@ -12,6 +13,7 @@ pub type Marker =
   | story(title: Text)
   | clip(Clip)
   | pictures(Pictures)
+  | optional(priority: Priority, label: Text)
   | end
   | fixed_break(time: Int, length: Length, title: Text)
   | finish(time: Int)
@@ -23,6 +25,7 @@ table Keyword | usage: Str {
   story       | "@story TITLE"
   clip        | "@clip M:SS, and then any title"
   pictures    | "@pictures M:SS, and then any title"
+  optional    | "@optional PRIORITY, from 1 up, and then any label"
   end         | "@end on its own"
   fixed_break | "@break HH:MM:SS M:SS, and then any title"
   finish      | "@finish HH:MM:SS"
@@ -62,6 +65,7 @@ fn parse_arguments(keyword: Keyword, text: Str) -> Marker? {
     :story => if text.is_empty() { none } else { :story(text) }
     :clip => :clip(Clip { title: rest, length: try clock.parse_length(first) })
     :pictures => :pictures(Pictures { title: rest, length: try clock.parse_length(first) })
+    :optional => :optional(try Priority.of(try first.parse_digits(10)), rest)
     :end => if text.is_empty() { :end } else { none }
     :fixed_break => {
       (length, title) = cut_word(rest)

@@ -5,6 +5,7 @@ test "reads markers" {
     == :presenter(Presenter { name: "ZOË O'NEILL", pace: 175 })
   expect parse("@clip 1:32  Flood report")
     == :clip(Clip { title: "Flood report", length: 92 * second })
+  expect parse("@optional 2 Vox pop") == :optional(2, "Vox pop")
   expect parse("@pictures 0:20") == :pictures(Pictures { title: "", length: 20 * second })
   expect parse("@break 00:12:00 2:00 Adverts") == :fixed_break(12 * minute, 2 * minute, "Adverts")
 }
@@ -15,9 +16,9 @@ test "says how a bad marker should be written" {
   expect parse(
     each("@presenter ANNA 0", "@presenter Anna 180", "@presenter 180", "@presenter A:B 9")
   ) fails MarkerError { .. }
-  expect parse(each("@story", "@clip 90", "@end now", "@break 18:00:00", "@")) fails MarkerError {
-    ..,
-  }
+  expect parse(
+    each("@story", "@clip 90", "@optional 0", "@end now", "@break 18:00:00", "@")
+  ) fails MarkerError { .. }
 }
 
 test "finds the name at the start of a line" {

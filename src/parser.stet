@@ -1,8 +1,9 @@
 // Reads a marked script, and stops at its first mistake.
 import unicode
 import ./clock
+import ./draft { Draft }
 import ./markers { Marker }
-import ./script { Heading, Passage, Script, Segment }
+import ./script { Heading, Optional, Passage, Script, Segment }
 import ./speech { Presenter, Speech }
 import ./story { Item, Paragraph, Pictures }
 
@@ -11,7 +12,7 @@ pub data Mistake { line: Int, message: Text }
 // Something that began on an earlier line and hasn't ended yet.
 type Open<T> { line: Int, value: T }
 
-type OpenStory { heading: Heading, speaker: Presenter? = none, items: List<Item> = [] }
+type OpenStory { heading: Heading, speaker: Presenter? = none, draft: Draft = Draft() }
 
 type Stage = before_start | on_air(since: Int) | finished
 
@@ -22,6 +23,7 @@ type Parser {
   presenters: Map<Text, Presenter> = Map(),
   passages: List<Passage> = [],
   story: OpenStory? = none,
+  optional: Optional? = none,
   pictures: Open<Pictures>? = none,
   paragraph: Open<Text>? = none,
 }
@@ -30,7 +32,12 @@ fn Parser.mistake(self, message: Str) -> Mistake { Mistake { line: @line, messag
 
 fn Parser.add_item(edit self, take item: Item, line: Int) {
   edit story = @story else fail Mistake { line, message: "this needs a @story above it" }
-  story.items.push(item)
+  story.draft.add(item, @optional) catch _ {
+    fail Mistake {
+      line,
+      message: "this clip and its introduction have to be in the same @optional passage",
+    }
+  }
 }
 
 fn Parser.read_paragraph(self, text: Str, line: Int) -> Paragraph {
@@ -83,7 +90,7 @@ fn Parser.add_copy(edit self, line: Str) {
 
 fn Parser.end_story(edit self) {
   story = @story.take() else return
-  @passages.push(Passage { heading: story.heading, items: story.items })
+  @passages.append(story.draft.passages(story.heading))
 }
 
 fn Parser.segment_start(self) -> Int {
@@ -102,15 +109,26 @@ fn Parser.end_segment(edit self, time_of_day: Int, ending: Str) -> Int {
 }
 
 fn Parser.end_block(edit self) {
-  pictures = @pictures.take() else fail @mistake("there's nothing for this @end to end")
-  @add_item(:pictures(pictures.value), pictures.line)
+  if @pictures.take() is some(pictures) {
+    @add_item(:pictures(pictures.value), pictures.line)
+  } else if @optional.take() is none {
+    fail @mistake("there's nothing for this @end to end")
+  }
 }
 
-fn Parser.add_marker(edit self, take marker: Marker) {
+// Pictures hold only paragraphs. An optional passage can hold clips and pictures too.
+fn Parser.check_nesting(self, marker: Marker) {
   if @pictures is some(open) and marker is not :end {
     fail @mistake("the @pictures on line {open.line} need an @end before this")
   }
 
+  if @optional is some(open) and marker is not :end | :clip(_) | :pictures(_) {
+    fail @mistake("the @optional on line {open.line} needs an @end before this")
+  }
+}
+
+fn Parser.add_marker(edit self, take marker: Marker) {
+  @check_nesting(marker)
   match take marker {
     :programme(title) => {
       if @script.title is not none { fail @mistake("there's already a @programme") }
@@ -131,6 +149,10 @@ fn Parser.add_marker(edit self, take marker: Marker) {
     }
     :clip(clip) => @add_item(:clip(clip), @line)
     :pictures(pictures) => @pictures = Open { line: @line, value: pictures }
+    :optional(priority, label) => {
+      if @story is none { fail @mistake("this needs a @story above it") }
+      @optional = Optional { priority, label, line: @line }
+    }
     :end => @end_block()
     :fixed_break(time, length, title) => {
       deadline = @end_segment(time, if title.is_empty() { "Break" } else { "Break: {title}" })

@@ -37,6 +37,39 @@ test "each story has a passage" {
   expect passages_of("@story One").map(passage => passage.heading.line) == [4, 5]
 }
 
+// Gives each passage's priority, or 0 if it has to stay, and its seconds.
+fn outline(lines: Str) -> List<(Int, Int)> {
+  passages_of(lines).map(passage => (passage.optional?.priority else 0, passage.length() / second))
+}
+
+test "optional passages stay apart, even side by side" {
+  expect outline("ANNA: a\n@optional 1\nb c\n@end\n@optional 1\n@pictures 0:05\nd\n@end\n@end\ne")
+    == [(0, 1), (1, 2), (1, 5), (0, 1)]
+}
+
+test "an optional clip takes its introduction with it" {
+  clip = "@optional 2\n@clip 0:10\n@end"
+  expect outline("ANNA: a\n\nb c\n\n[ROLL VT]\n{clip}\nd") == [(0, 1), (2, 12), (0, 1)]
+  expect outline("@pictures 0:05\nANNA: a\n@end\n{clip}") == [(2, 15)]
+
+  // The introduction still has a clip to lead into.
+  expect outline("ANNA: a\n@clip 0:03\n{clip}") == [(0, 4), (2, 10)]
+
+  // Another story's words are no introduction.
+  expect outline("ANNA: a\n@story Two\n{clip}") == [(0, 1), (2, 10)]
+}
+
+test "markings that would part a clip from its introduction are refused" {
+  lines = each(
+    "@optional 1\nANNA: a\n@end\n[ROLL VT]\n@clip 0:05",
+    "@optional 1\nANNA: a\n@end\n@optional 1\n@clip 0:05\n@end",
+    "ANNA: a\n@optional 1\n@clip 0:05\n@end\n@clip 0:05",
+  )
+
+  expect mistake_in(in_story(lines))
+    == "9: this clip and its introduction have to be in the same @optional passage"
+}
+
 test "a mistake in a story names its line" {
   for (lines, start) in [
     ("Hello", "5: a story's first words need a presenter"),
@@ -47,6 +80,9 @@ test "a mistake in a story names its line" {
     ("ANNA: a [b\nc", "5: a [direction] or \{hint} isn't closed"),
     ("ANNA: \u{1b}[0m", "5: this line has a control character"),
     ("@pictures 0:05\n@clip 0:05", "6: the @pictures on line 5 need an @end"),
+    ("@pictures 0:05\n@optional 1", "6: the @pictures on line 5 need an @end"),
+    ("@optional 1\n@optional 2", "6: the @optional on line 5 needs an @end"),
+    ("@optional 1\n@story Two", "6: the @optional on line 5 needs an @end"),
     ("@end", "5: there's nothing for this @end to end"),
     ("@presenter BEN 1", "5: BEN already has a pace"),
     ("@start 0:00:00", "5: there's already a @start"),
