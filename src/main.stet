@@ -8,7 +8,7 @@ import ./parser
 import ./plan { Plan }
 import ./report
 
-// Times a marked news script, and gives each story its latest start.
+// Times a marked news script, gives each story its latest start, and proposes drops.
 data Options {
   script: cli.FileOrDash,  // the script, or - for standard input
 }

@@ -10,11 +10,19 @@ const bulletin = """
   [CAM 1]
   ANNA: Some 250 homes in Looe \{LOO} are flooded.
   @clip 0:40 Flood report
+  One resident spoke to us.
+  @optional 2 Resident
+  @clip 0:15
+  @end
   @story Prices
   @pictures 0:10 Shops
   ANNA: Prices rose 3.5%.
   @end
   @break 18:01:00 2:00 Adverts
+  @story Otters
+  @optional 1
+  ANNA: And finally, otters.
+  @end
   @story Weather
   @clip 1:00
   @finish 18:04:00
@@ -24,19 +32,24 @@ fn with_tool(scene: fn()) {
   scenarios.run(main, autostart: false, files: [("news.txt", bulletin)], scene)
 }
 
-test "prints a latest start for every story" with scenarios {
+test "prints a latest start for every story, and the drops" with scenarios {
   sheet = """
     The Six
 
     18:00:00 to 18:01:00 (Break: Adverts)
-    Story   Length  Latest start
-    Floods  0:45.0      18:00:05
-    Prices  0:10.0      18:00:50
+    Story   Written    Kept  Latest start  If uncut
+    Floods   1:02.5  0:45.0      18:00:05  17:59:47
+    Prices   0:10.0  0:10.0      18:00:50  18:00:50
+    As written it's 13 seconds over. Drop:
+      priority 2, line 9, saves 0:17.5 - Floods: Resident
     Fits, with 5 seconds to fill.
 
     18:03:00 to 18:04:00 (Finish)
-    Story    Length  Latest start
-    Weather  1:00.0      18:03:00
+    Story    Written     Kept  Latest start  If uncut
+    Otters    0:01.5  dropped      18:03:00  18:02:58
+    Weather   1:00.0   1:00.0      18:03:00  18:03:00
+    As written it's 2 seconds over. Drop:
+      priority 1, line 18, saves 0:01.5 - Otters
     On time.
 
     """

@@ -1,5 +1,6 @@
-// Works backward from a segment's fixed end.
+// Fits a segment to its fixed end, and works backward from there.
 import ./clock { Length, second }
+import ./drops { Slot, kept_time, required_time }
 import ./script { Segment }
 
 // How a segment ends, in whole seconds. It's on time if it ends within its last second.
@@ -8,10 +9,14 @@ pub type Outcome = over(Int) | on_time | under(Int)
 pub data Plan {
   segment: Segment,
 
-  // These have an entry for each of the segment's passages.
-  lengths: List<Length>,
+  // Each list has an entry for each of the segment's passages.
+  slots: List<Slot>,
   latest_starts: List<Int>,
   outcome: Outcome,
+
+  // These are for the script as it was written, with nothing dropped.
+  uncut_starts: List<Int>,
+  uncut_outcome: Outcome,
 }
 
 // Says that `start` is the last whole second from which `length` ends by the deadline.
@@ -53,11 +58,41 @@ fn outcome_of(length: Int, available: Int) -> Outcome {
 }
 
 pub fn Plan.new(segment: Segment) -> Plan {
-  lengths = segment.passages.map(passage => passage.length())
+  spec available = segment.deadline - segment.start
+  claim result.segment == segment and result.slots.size == segment.passages.size
+  claim every at in 0..result.slots.size {
+    result.slots[at].length == segment.passages[at].length()
+      and result.slots[at].priority == segment.passages[at].optional?.priority
+  }
+
+  claim every at in 0..result.slots.size {
+    if result.slots[at].is_dropped {
+      segment.passages[at].optional is not none
+        and kept_time(result.slots) + result.slots[at].length > available
+    }
+  }
+
+  claim every at in 0..result.slots.size {
+    is_latest_start(result.latest_starts[at], kept_time(result.slots[at..]), segment.deadline)
+  }
+
+  claim is_honest(result.outcome, kept_time(result.slots), available)
+  claim if result.outcome is :over(_) { kept_time(result.slots) == required_time(result.slots) }
+
+  var slots = segment.passages.map(passage => Slot {
+    length: passage.length(),
+    priority: passage.optional?.priority,
+  })
+
+  lengths = slots.map(slot => slot.length)
+  drops.propose(edit slots, segment.deadline - segment.start)
+  airtimes = slots.map(slot => slot.airtime())
   Plan {
     segment,
-    lengths,
-    latest_starts: latest_starts(lengths, segment.deadline),
-    outcome: outcome_of(lengths.sum(), segment.deadline - segment.start),
+    slots,
+    latest_starts: latest_starts(airtimes, segment.deadline),
+    outcome: outcome_of(airtimes.sum(), segment.deadline - segment.start),
+    uncut_starts: latest_starts(lengths, segment.deadline),
+    uncut_outcome: outcome_of(lengths.sum(), segment.deadline - segment.start),
   }
 }

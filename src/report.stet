@@ -2,21 +2,50 @@
 import unicode
 import ./clock { show_length, show_time }
 import ./plan { Outcome, Plan }
+import ./script { Priority }
+
+fn story_row(plan: Plan, first: Size, end: Size) -> List<Text> {
+  slots = plan.slots[first..end]
+  is_dropped = slots.all(slot => slot.is_dropped)
+  [
+    plan.segment.passages[first].heading.title,
+    show_length(slots.sum(slot => slot.length)),
+    if is_dropped { "dropped" } else { show_length(slots.sum(slot => slot.airtime())) },
+    show_time(plan.latest_starts[first]),
+    show_time(plan.uncut_starts[first]),
+  ]
+}
 
 fn story_table(plan: Plan) -> Text {
-  var rows: List<List<Text>> = [["Story", "Length", "Latest start"]], first = 0
+  var rows: List<List<Text>> = [["Story", "Written", "Kept", "Latest start", "If uncut"]], first = 0
   for passages in plan.segment.passages.chunks_by(passage => passage.heading.line) {
-    end = first + passages.size
-    length = plan.lengths[first..end].sum()
-    rows.push([
-      passages[0].heading.title,
-      show_length(length),
-      show_time(plan.latest_starts[first]),
-    ])
-    first = end
+    rows.push(story_row(plan, first, first + passages.size))
+    first += passages.size
   }
 
-  unicode.format_table(rows, [:left, :right, :right])
+  unicode.format_table(rows, [:left, :right, :right, :right, :right])
+}
+
+// Lists the drops by priority, and then in the script's order.
+fn drop_list(plan: Plan) -> Text {
+  :over(seconds) = plan.uncut_outcome else return ""
+  var drops = List<(Priority, Text)>()
+  for at, passage in plan.segment.passages {
+    if plan.slots[at].is_dropped and passage.optional is some(optional) {
+      label = if optional.label.is_empty() { "" } else { ": {optional.label}" }
+      drops.push(
+        (
+          optional.priority,
+          "  priority {optional.priority}, line {optional.line}, saves {show_length(plan.slots[at].length)}"
+            + " - {passage.heading.title}{label}\n",
+        )
+      )
+    }
+  }
+
+  if drops.is_empty() { return "" }
+  "As written it's {count_seconds(seconds)} over. Drop:\n"
+    + drops.sorted_by(drop => drop.0).map(drop => drop.1).join("")
 }
 
 fn describe(outcome: Outcome) -> Text {
@@ -32,7 +61,7 @@ fn count_seconds(seconds: Int) -> Text { seconds.with_noun("second", "seconds") 
 fn segment_report(plan: Plan) -> Text {
   segment = plan.segment
   "{show_time(segment.start)} to {show_time(segment.deadline)} ({segment.ending})\n"
-    + "{story_table(plan)}{describe(plan.outcome)}\n"
+    + "{story_table(plan)}{drop_list(plan)}{describe(plan.outcome)}\n"
 }
 
 pub fn write(title: Text?, plans: [Plan]) -> Text {
