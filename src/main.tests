@@ -1,5 +1,5 @@
 // These tests run the real main on a simulated machine.
-import server/scenarios { CommandResult, run_command }
+import server/scenarios { CommandResult, check_all_or_nothing, read_file, run_command }
 
 // ANNA takes half a second a word.
 const bulletin = """
@@ -29,7 +29,12 @@ const bulletin = """
   """
 
 fn with_tool(scene: fn()) {
-  scenarios.run(main, autostart: false, files: [("news.txt", bulletin)], scene)
+  scenarios.run(
+    main,
+    autostart: false,
+    files: [("news.txt", bulletin), ("old.txt", "Yesterday")],
+    scene,
+  )
 }
 
 test "prints a latest start for every story, and the drops" with scenarios {
@@ -67,6 +72,60 @@ test "time to fill in one segment doesn't cover an overrun in another" with scen
   })
 }
 
+test "the prompter copy leaves out the drops, and the heading of a story that's gone"
+    with scenarios {
+  expected = """
+    The Six
+
+    == Floods ==
+
+    [CAM 1]
+
+    ANNA: Some 250 homes in Looe \{LOO} are flooded.
+
+    [CLIP 0:40.0 Flood report]
+
+    == Prices ==
+
+    [PICTURES 0:10.0 Shops]
+
+    ANNA: Prices rose 3.5%.
+
+    [END OF PICTURES]
+
+    == 18:01:00 Break: Adverts ==
+
+    == Weather ==
+
+    [CLIP 1:00.0]
+
+    == 18:04:00 Finish ==
+
+    """
+  with_tool(() => {
+    expect run_command("news.txt --prompter out.txt") == run_command("news.txt")
+    expect read_file("out.txt") == expected
+    expect run_command("news.txt --prompter out.txt --spell-figures").exit_code == 0
+    expect read_file("out.txt") == expected
+      .replace("250", "two hundred and fifty")
+      .replace("3.5%", "three point five per cent")
+  })
+}
+
+test "a run that's refused changes no file" with scenarios {
+  with_tool(() => {
+    expect run_command("news.txt --prompter ./news.txt")
+      == CommandResult { exit_code: 2, stderr: "backtime: --prompter would overwrite the script\n" }
+    expect run_command("- --prompter old.txt", input: "@oops").exit_code == 2
+    expect run_command("news.txt --prompter none/out.txt").exit_code == 3
+    expect read_file("news.txt") == bulletin and read_file("old.txt") == "Yesterday"
+  })
+}
+
+test "whatever fails, the prompter copy is the old one or the new one" with scenarios {
+  with_tool(() => check_all_or_nothing("news.txt --prompter old.txt"))
+}
+
 test "bad input exits with 2" with scenarios {
   with_tool(() => {
     expect run_command("none")
@@ -74,5 +133,6 @@ test "bad input exits with 2" with scenarios {
     expect run_command("-", input: "\n@oops")
       == CommandResult { exit_code: 2, stderr: "backtime: line 2: @oops isn't a marker\n" }
     expect run_command("").exit_code == 2
+    expect run_command("news.txt --spell-figures").exit_code == 2
   })
 }
