@@ -22,7 +22,10 @@ spec fn introduces(entries: [Entry], words: Int, clip: Int) -> Bool {
     and every between in words + 1..clip { not is_spoken(entries[between]) }
 }
 
-pub type Draft { pub readonly entries: List<Entry> = [] }
+pub type Draft { pub readonly entries: List<Entry> = [], last_spoken: Int? = none }
+  // This saves a search for each clip in a long run of them.
+  claim @last_spoken == @entries.find_last_where(is_spoken)
+
   // If an introduction can be dropped, so is every clip that it leads into.
   claim every words in 0..@entries.size {
     every clip in 0..@entries.size {
@@ -50,7 +53,7 @@ pub fn Draft.new() -> Draft { Draft {} }
 // An optional clip takes an unmarked introduction into its passage. It doesn't work the other way,
 // or one optional sentence could cost a report that nobody had marked.
 pub fn Draft.add(edit self, take item: Item, optional: Optional?) {
-  if item is :clip(_) and @entries.find_last_where(is_spoken) is some(words) {
+  if item is :clip(_) and @last_spoken is some(words) {
     if @entries[words].optional is not none {
       if @entries[words].optional != optional { fail Separated {} }
     } else if optional is not none and not @entries[words..].any(is_clip) {
@@ -62,7 +65,9 @@ pub fn Draft.add(edit self, take item: Item, optional: Optional?) {
     }
   }
 
-  @entries.push(Entry { item, optional })
+  entry = Entry { item, optional }
+  if is_spoken(entry) { @last_spoken = @entries.size }
+  @entries.push(entry)
 }
 
 pub fn Draft.passages(self, heading: Heading) -> List<Passage> {

@@ -1,0 +1,23 @@
+#!/bin/sh
+# Runs the built program on scripts that are thousands of times longer than a real bulletin.
+set -eu
+
+# Takes an opening, some lines to repeat 100,000 times, the exit code and the sheet's last line.
+check() {
+  awk -v opening="$1" -v lines="$2" 'BEGIN {
+    print "@presenter A 60\n@start 18:00:00\n" opening
+    for (n = 0; n < 100000; n++) print lines
+    print "@finish 18:30:00"
+  }' > script
+  start=$(date +%s)
+  code=0
+  "$PROGRAM" script --prompter copy > sheet || code=$?
+  echo "took $(( $(date +%s) - start )) s"
+  [ "$code" = "$3" ]
+  [ "$(tail -n 1 sheet)" = "$4" ]
+}
+
+check '' '@story S\nA: 21 {hint}' 1 'OVERRUN of 198,200 seconds.'
+check '@story S\nA: Look' '@clip 0:01' 1 'OVERRUN of 98,201 seconds.'
+check '@story S\nA:' 'one [long] paragraph' 1 'OVERRUN of 198,200 seconds.'
+check '@story S' 'A: Look\n@optional 1\n@clip 0:09\n@end' 0 'On time.'
