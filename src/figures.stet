@@ -265,6 +265,10 @@ fn continues_word(c: Char) -> Bool {
   c is '\'' | '’' or unicode.category(c) is :nonspacing_mark | :spacing_mark | :format
 }
 
+fn is_said_as_a_word(c: Char) -> Bool {
+  c is '&' | '+' | '=' | '@' or unicode.category(c) is :currency_symbol
+}
+
 // Counts the words that are said. A hyphen separates words, so "25", "twenty-five" and
 // "twenty five" all take the same time.
 pub fn count_words(text: Str) -> Size {
@@ -274,7 +278,7 @@ pub fn count_words(text: Str) -> Size {
       if not is_in_word { count += 1 }
       is_in_word = true
     } else if not continues_word(c) {
-      if c is '&' | '+' | '=' | '@' { count += 1 }
+      if is_said_as_a_word(c) { count += 1 }
       is_in_word = false
     }
   }

@@ -167,8 +167,9 @@ fn Parser.add_marker(edit self, take marker: Marker) {
 
 fn Parser.add_line(edit self, bytes: [u8]) {
   @line += 1
-  line = unicode.trim(bytes.utf8() else fail @mistake("this line isn't UTF-8"))
-  if line.bytes.any(byte => (byte < ' ' and byte != '\t') or byte == 127) {
+  text = bytes.utf8() else fail @mistake("this line isn't UTF-8")
+  line = unicode.trim(text).replace("\t", " ")
+  if line.char_list().any(c => unicode.category(c) is :control) {
     fail @mistake("this line has a control character in it")
   }
 

@@ -79,6 +79,7 @@ test "a mistake in a story names its line" {
     ("ANNA: a\nBEN (off camera): b", "6: write this presenter's name as BEN:"),
     ("ANNA: a [b\nc", "5: a [direction] or \{hint} isn't closed"),
     ("ANNA: \u{1b}[0m", "5: this line has a control character"),
+    ("@story A\u{9b}B", "5: this line has a control character"),
     ("@pictures 0:05\n@clip 0:05", "6: the @pictures on line 5 need an @end"),
     ("@pictures 0:05\n@optional 1", "6: the @pictures on line 5 need an @end"),
     ("@optional 1\n@optional 2", "6: the @optional on line 5 needs an @end"),
@@ -95,6 +96,7 @@ test "a mistake in a story names its line" {
   }
 }
 
+expect passages_of("@story Tab\there")[1].heading.title == "Tab here"
 expect mistake_in("") == "1: the script has to end with a @finish"
 expect mistake_in("@story One") == "1: this needs a @start above it"
 expect mistake_in([10, 255]) == "2: this line isn't UTF-8"
