@@ -6,13 +6,7 @@ pub data Entry { item: Item, optional: Optional? }
 
 fn is_clip(entry: Entry) -> Bool { entry.item is :clip(_) }
 
-fn is_spoken(entry: Entry) -> Bool {
-  match entry.item {
-    :live(paragraph) => paragraph is :speech(_)
-    :pictures(pictures) => pictures.paragraphs.any(paragraph => paragraph is :speech(_))
-    :clip(_) => false
-  }
-}
+fn is_spoken(entry: Entry) -> Bool { entry.item.is_spoken() }
 
 // A clip's introduction is the last thing that's spoken before it.
 spec fn introduces(entries: [Entry], words: Int, clip: Int) -> Bool {

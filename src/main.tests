@@ -46,7 +46,7 @@ test "prints a latest start for every story, and the drops" with scenarios {
     Floods   1:02.5  0:45.0      18:00:05  17:59:47
     Prices   0:10.0  0:10.0      18:00:50  18:00:50
     As written it's 13 seconds over. Drop:
-      priority 2, line 9, saves 0:17.5 - Floods: Resident
+      priority 2, line 9, saves 0:17.5 - Floods: Resident (clip and introduction)
     Fits, with 5 seconds to fill.
 
     18:03:00 to 18:04:00 (Finish)

@@ -1,8 +1,8 @@
 // The timing sheet for master control.
 import unicode
-import ./clock { show_length, show_time }
+import ./clock { Length, show_length, show_time }
 import ./plan { Outcome, Plan }
-import ./script { Priority }
+import ./script { Optional, Passage, Priority }
 
 fn story_row(plan: Plan, first: Size, end: Size) -> List<Text> {
   slots = plan.slots[first..end]
@@ -26,20 +26,22 @@ fn story_table(plan: Plan) -> Text {
   unicode.format_table(rows, [:left, :right, :right, :right, :right])
 }
 
+fn describe_drop(passage: Passage, optional: Optional, saving: Length) -> Text {
+  label = if optional.label.is_empty() { "" } else { ": {optional.label}" }
+
+  // An introduction may be above the marked line, so the sheet says that it goes too.
+  note = if passage.has_introduced_clip() { " (clip and introduction)" } else { "" }
+  "  priority {optional.priority}, line {optional.line}, saves {show_length(saving)}"
+    + " - {passage.heading.title}{label}{note}\n"
+}
+
 // Lists the drops by priority, and then in the script's order.
 fn drop_list(plan: Plan) -> Text {
   :over(seconds) = plan.uncut_outcome else return ""
   var drops = List<(Priority, Text)>()
   for at, passage in plan.segment.passages {
     if plan.slots[at].is_dropped and passage.optional is some(optional) {
-      label = if optional.label.is_empty() { "" } else { ": {optional.label}" }
-      drops.push(
-        (
-          optional.priority,
-          "  priority {optional.priority}, line {optional.line}, saves {show_length(plan.slots[at].length)}"
-            + " - {passage.heading.title}{label}\n",
-        )
-      )
+      drops.push((optional.priority, describe_drop(passage, optional, plan.slots[at].length)))
     }
   }
 

@@ -20,3 +20,8 @@ pub data Segment { start: Int, passages: List<Passage>, deadline: Int, ending: T
 pub data Script { title: Text?, segments: List<Segment> }
 
 pub fn Passage.length(self) -> Length { @items.sum(item => item.length()) }
+
+pub fn Passage.has_introduced_clip(self) -> Bool {
+  words = @items.find_where(item => item.is_spoken()) else return false
+  @items[words..].any(item => item is :clip(_))
+}

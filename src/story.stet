@@ -41,3 +41,11 @@ pub fn Item.length(self) -> Length {
     :clip(clip) => clip.length
   }
 }
+
+pub fn Item.is_spoken(self) -> Bool {
+  match self {
+    :live(paragraph) => paragraph is :speech(_)
+    :pictures(pictures) => pictures.paragraphs.any(paragraph => paragraph is :speech(_))
+    :clip(_) => false
+  }
+}
