@@ -32,7 +32,7 @@ pub spec fn required_time(slots: [Slot]) -> Int {
 }
 
 // What's kept, leaving out the passages that should go before those of this priority.
-spec fn kept_time_from(slots: [Slot], priority: Int) -> Int {
+pub spec fn kept_time_from(slots: [Slot], priority: Int) -> Int {
   slots.sum(slot => if slot.priority is some(other) and other < priority {
     0
   } else {

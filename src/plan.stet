@@ -1,6 +1,6 @@
 // Fits a segment to its fixed end, and works backward from there.
 import ./clock { Length, second }
-import ./drops { Slot, kept_time, required_time }
+import ./drops { Slot, kept_time, kept_time_from, required_time }
 import ./script { Segment }
 
 // How a segment ends, in whole seconds. It's on time if it ends within its last second.
@@ -67,8 +67,9 @@ pub fn Plan.new(segment: Segment) -> Plan {
 
   claim every at in 0..result.slots.size {
     if result.slots[at].is_dropped {
-      segment.passages[at].optional is not none
+      segment.passages[at].optional is some(optional)
         and kept_time(result.slots) + result.slots[at].length > available
+        and kept_time_from(result.slots, optional.priority) + result.slots[at].length > available
     }
   }
 
