@@ -21,3 +21,35 @@ owner is most likely to want to change.
 5. If I start a story by its latest start, I make the next fixed time. A second later, I don't.
 6. I'm never told that we fit when we don't. What's left over is stated in whole seconds.
 7. The prompter copy has everything that's kept, in order, and nothing that's dropped.
+
+## Other rules
+Timing
+- A break never moves, so neither an overrun nor spare time carries into the next segment.
+- "On time" means that the segment ends within its last second. Time to fill is rounded down.
+- Each paragraph is timed to the microsecond, rounded down. Lengths are shown to the nearest tenth.
+- A fixed time is within twelve hours of its segment's start, and may be after midnight.
+
+Drops
+- Among passages of one priority, the longest that fits is kept first, and of two that are equally
+  long, the earlier. It doesn't search for the combination that leaves the least to fill.
+- An optional passage that takes no time is never dropped.
+- Optional passages don't nest. To make a whole story optional, mark everything below its `@story`.
+- Clips in a row share an introduction. A later one can be optional by itself, but if the first is
+  optional, the rest have to be in its passage.
+
+Words
+- A word is a run of letters, with any apostrophes, so "twenty-five" and "U.S." are two words each.
+  So is "per cent". Each of & + = @ and any currency sign is one. Abbreviations aren't expanded.
+- Four digits from 1100 to 2099 with no comma are a year, unless they're money or a measure.
+- A figure with a leading zero, or with more than fifteen digits, is read a digit at a time.
+- A dash between figures is "to", and one before a figure and after a space is "minus".
+- Ordinals, decades, decimals, percentages, degrees, clock times, ½ ⅓ ⅔ ¼ ¾, and sums in £, $ or €
+  (with k, m, bn or tn) are expanded as they're said. 1/2 is just "one" and "two".
+
+Scripts and files
+- A line that starts with capitals and a colon has to name a presenter, and so a misspelled name is
+  refused. To have "BREAKING: …" read out, put the presenter's name in front of it.
+- A script is UTF-8. Only its first mistake is reported, and then nothing is written.
+- The prompter copy keeps hints and directions, names the reader of every paragraph, has a cue for
+  each clip and picture sequence, and leaves out the heading of a story that's wholly dropped.
+- The prompter copy replaces an existing file, but never the script.

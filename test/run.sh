@@ -1,0 +1,31 @@
+#!/bin/sh
+# Runs the built program on the README's example, and on what the simulated machine can't show.
+set -eu
+project=$(dirname "$0")/..
+cp "$project/examples/evening.txt" script
+
+expect_exit() {
+  expected=$1
+  shift
+  code=0
+  "$@" || code=$?
+  [ "$code" = "$expected" ] || { echo "$*: exited with $code, not $expected" >&2; exit 1; }
+}
+
+# The sheet is the one that the README shows.
+expect_exit 1 "$PROGRAM" script --prompter copy > sheet
+sed -n '/^    The Evening News/,/^    OVERRUN/p' "$project/README.md" | sed 's/^    //' | diff - sheet
+
+# The prompter copy is saved despite the overrun, and has none of the drops.
+grep -q 'Siobhan {shiv-AWN} Reid' copy
+expect_exit 1 grep -iE 'shopkeeper|inflation|otter' copy
+
+# The script isn't overwritten through a link, or when it's the standard input.
+ln -s script link
+expect_exit 2 "$PROGRAM" script --prompter link
+expect_exit 2 "$PROGRAM" - --prompter script < script
+cmp script "$project/examples/evening.txt"
+expect_exit 1 "$PROGRAM" - --prompter copy < script > redirected
+diff sheet redirected
+
+[ ! -c /dev/full ] || expect_exit 3 "$PROGRAM" script > /dev/full
