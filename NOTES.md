@@ -53,3 +53,5 @@ Scripts and files
 - The prompter copy keeps hints and directions, names the reader of every paragraph, has a cue for
   each clip and picture sequence, and leaves out the heading of a story that's wholly dropped.
 - The prompter copy replaces an existing file, but never the script.
+- `--spell-figures` spells the text on each side of a hint or a direction separately, so put those
+  after a whole amount such as "£3 million". The timing is the same either way.
