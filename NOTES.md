@@ -4,9 +4,11 @@
 SPEC.md is a brief, so the script's markings are this program's own. These are the choices that the
 owner is most likely to want to change.
 
-- **What is a clip's introduction?** Here it's the paragraph, or the pictures with speech over them,
-  just before the clip in the same story. Marking a clip optional takes its introduction too. An
-  optional introduction to a clip that has to stay, or that's in another passage, is refused.
+- **What is a clip's introduction?** Here it's the last paragraph, or pictures with speech over
+  them, before the clip in the same story. A paragraph needs a letter or a figure outside its
+  brackets to count, so `[ROLL VT].`, `---` and `===` don't. Marking a clip optional takes its
+  introduction too, with whatever lies between them. An optional introduction to a clip that has to
+  stay, or that's in another passage, is refused.
 - **Which way do priorities run?** Priority 1 is the first to go.
 - **Does a low priority go even when that doesn't help?** No. If a later priority has to go anyway,
   and that leaves room for an earlier one, the earlier one stays.

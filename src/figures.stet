@@ -269,6 +269,12 @@ fn is_said_as_a_word(c: Char) -> Bool {
   c is '&' | '+' | '=' | '@' or unicode.category(c) is :currency_symbol
 }
 
+// Says whether there's a letter or a figure. Signs alone, such as a row of =, only divide the page.
+pub fn has_words(text: Str) -> Bool {
+  text.chars.any(c => unicode.is_letter(c) or c.is_digit())
+    or fractions.any(((symbol, _)) => text.contains(symbol))
+}
+
 // Counts the words that are said. A hyphen separates words, so "25", "twenty-five" and
 // "twenty five" all take the same time.
 pub fn count_words(text: Str) -> Size {

@@ -73,3 +73,11 @@ test "no digit is left, and spelling again changes nothing" (choices: List<u8>, 
   expect not spelled.bytes.any(byte => byte.is_digit())
   expect spell(spelled) == spelled
 }
+
+test "a text has words exactly when it's spelled with a letter" (choices: List<u8>, noise: Text) {
+  pieces = choices.map(choice => fragments[Int(choice) % fragments.size])
+  for text in pieces + [pieces.join(""), noise] {
+    expect has_words(text) == spell(text).chars.any(unicode.is_letter)
+    expect count_words(text) > 0 or not has_words(text)
+  }
+}

@@ -42,7 +42,7 @@ fn Parser.add_item(edit self, take item: Item, line: Int) {
 
 fn Parser.read_paragraph(self, text: Str, line: Int) -> Paragraph {
   pieces = speech.split_pieces(text) catch e { fail Mistake { line, message: e.message } }
-  if not speech.has_words(pieces) { return :directions(text) }
+  if not speech.has_text(pieces) { return :directions(text) }
   story = @story else fail Mistake { line, message: "this needs a @story above it" }
   speaker = story.speaker
     else fail Mistake { line, message: "a story's first words need a presenter, as in ANNA: Hello" }

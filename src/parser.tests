@@ -70,6 +70,28 @@ test "markings that would part a clip from its introduction are refused" {
     == "9: this clip and its introduction have to be in the same @optional passage"
 }
 
+test "a paragraph with no words is no introduction, and hides none" {
+  between =
+    each("[ROLL VT].", "...", "---", "“ ”", "BEN: —", "\u{200b}", "@pictures 0:00\n...\n@end")
+  expect outline("ANNA: a b\n\n{between}\n@optional 1\n@clip 0:10\n@end") == [(1, 12)]
+  expect mistake_in(in_story("@optional 1\nANNA: a\n@end\n{between}\n@clip 0:05"))
+    .ends_with("this clip and its introduction have to be in the same @optional passage")
+}
+
+test "a row of signs is no introduction, but a figure is one" {
+  clip = "@optional 1\n@clip 0:10\n@end"
+  expect outline("ANNA: a b\n\n{each("===", "+++")}\n{clip}") == [(1, 15)]
+  expect outline("ANNA: a b\n\n{each("21", "½", "é ñ")}\n{clip}") == [(0, 2), (1, 12)]
+}
+
+test "pictures with no speech over them are no introduction" {
+  pictures = "@pictures 0:05\n{each("", "[MIX TO MAP]")}\n@end"
+  expect outline("ANNA: a\n{pictures}\n@optional 1\n@clip 0:10\n@end") == [(1, 16)]
+  expect outline("{pictures}\n@optional 1\n@clip 0:10\n@end") == [(0, 5), (1, 10)]
+  expect mistake_in(in_story("@optional 1\nANNA: a\n@end\n{pictures}\n@clip 0:05"))
+    == "11: this clip and its introduction have to be in the same @optional passage"
+}
+
 test "a mistake in a story names its line" {
   for (lines, start) in [
     ("Hello", "5: a story's first words need a presenter"),

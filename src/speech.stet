@@ -14,6 +14,7 @@ pub type Speech {
   pub readonly presenter: Presenter,
   pub readonly pieces: List<Piece>,
   pub readonly length: Length,
+  pub readonly has_words: Bool,  // This is false for a paragraph such as "[ROLL VT]." or "---".
 }
 
 pub table BracketError | message: Str {
@@ -56,7 +57,7 @@ pub fn Piece.text(self) -> Str {
   }
 }
 
-pub fn has_words(pieces: [Piece]) -> Bool {
+pub fn has_text(pieces: [Piece]) -> Bool {
   pieces.any(piece => piece is :words(text) and not unicode.trim(text).is_empty())
 }
 
@@ -92,5 +93,6 @@ pub fn Speech.new(take presenter: Presenter, take pieces: List<Piece>) -> Speech
   claim result.length == time_to_read(result.pieces, result.presenter.pace)
 
   length = time_to_read(pieces, presenter.pace)
-  Speech { presenter, pieces, length }
+  has_words = pieces.any(piece => piece is :words(text) and figures.has_words(text))
+  Speech { presenter, pieces, length, has_words }
 }

@@ -26,4 +26,4 @@ test "a hint or a direction between any two words adds nothing" {
 
 expect reading_time(3, 180) == clock.second
 expect reading_time(1, 180) == 333_333
-expect not has_words(split_pieces("[CAM 1] \{hint}"))
+expect not has_text(split_pieces("[CAM 1] \{hint}"))

@@ -42,10 +42,19 @@ pub fn Item.length(self) -> Length {
   }
 }
 
+fn Paragraph.is_spoken(self) -> Bool { self is :speech(speech) and speech.has_words }
+
+// Only what's spoken can introduce a clip.
 pub fn Item.is_spoken(self) -> Bool {
+  // It takes a presenter with words to say. Pictures, directions and punctuation aren't enough.
+  claim result
+    == ((self is :live(:speech(speech)) and speech.has_words)
+      or (self is :pictures(pictures)
+        and any paragraph in pictures.paragraphs { paragraph is :speech(over) and over.has_words }))
+
   match self {
-    :live(paragraph) => paragraph is :speech(_)
-    :pictures(pictures) => pictures.paragraphs.any(paragraph => paragraph is :speech(_))
+    :live(paragraph) => paragraph.is_spoken()
+    :pictures(pictures) => pictures.paragraphs.any(paragraph => paragraph.is_spoken())
     :clip(_) => false
   }
 }
