@@ -9,6 +9,8 @@ owner is most likely to want to change.
   brackets to count, so `[ROLL VT].`, `---` and `===` don't. Marking a clip optional takes its
   introduction too, with whatever lies between them. An optional introduction to a clip that has to
   stay, or that's in another passage, is refused.
+- **Is `over[CAM 2]now` one word or two?** Two. A direction with a letter or a digit straight after
+  it stands for a space, so one in the middle of a word or a figure splits it. A hint never does.
 - **Which way do priorities run?** Priority 1 is the first to go.
 - **Does a low priority go even when that doesn't help?** No. If a later priority has to go anyway,
   and that leaves room for an earlier one, the earlier one stays.
@@ -42,6 +44,8 @@ Drops
 Words
 - A word is a run of letters, with any apostrophes, so "twenty-five" and "U.S." are two words each.
   So is "per cent". Each of & + = @ and any currency sign is one. Abbreviations aren't expanded.
+- An 's, 'd, 'll or 've straight after a hint or a direction belongs to the word before, as in
+  `Nguyen {nwen}'s`. Any other space beside a hint or a direction counts as it's written.
 - Four digits from 1100 to 2099 with no comma are a year, unless they're money or a measure.
 - A figure with a leading zero, or with more than fifteen digits, is read a digit at a time.
 - A dash between figures is "to", and one before a figure and after a space is "minus".
@@ -52,8 +56,9 @@ Scripts and files
 - A line that starts with capitals and a colon has to name a presenter, and so a misspelled name is
   refused. To have "BREAKING: …" read out, put the presenter's name in front of it.
 - A script is UTF-8. Only its first mistake is reported, and then nothing is written.
-- The prompter copy keeps hints and directions, names the reader of every paragraph, has a cue for
-  each clip and picture sequence, and leaves out the heading of a story that's wholly dropped.
+- The prompter copy keeps hints and directions, spaced as they were written. It names the reader of
+  every paragraph, has a cue for each clip and picture sequence, and leaves out the heading of a
+  story that's wholly dropped.
 - The prompter copy replaces an existing file, but never the script.
 - `--spell-figures` spells the text on each side of a hint or a direction separately, so put those
   after a whole amount such as "£3 million". The timing is the same either way.

@@ -6,6 +6,7 @@ import ./markers { Marker }
 import ./script { Heading, Optional, Passage, Script, Segment }
 import ./speech { Presenter, Speech }
 import ./story { Item, Paragraph, Pictures }
+import ./wording { Wording }
 
 pub data Mistake { line: Int, message: Text }
 
@@ -41,12 +42,12 @@ fn Parser.add_item(edit self, take item: Item, line: Int) {
 }
 
 fn Parser.read_paragraph(self, text: Str, line: Int) -> Paragraph {
-  pieces = speech.split_pieces(text) catch e { fail Mistake { line, message: e.message } }
-  if not speech.has_text(pieces) { return :directions(text) }
+  wording = Wording(text) catch e { fail Mistake { line, message: e.message } }
+  if unicode.trim(wording.spoken).is_empty() { return :directions(text) }
   story = @story else fail Mistake { line, message: "this needs a @story above it" }
   speaker = story.speaker
     else fail Mistake { line, message: "a story's first words need a presenter, as in ANNA: Hello" }
-  :speech(Speech(speaker, pieces))
+  :speech(Speech(speaker, wording))
 }
 
 fn Parser.end_paragraph(edit self) {

@@ -3,8 +3,8 @@ import ./clock { Length, show_length, show_time }
 import ./figures
 import ./plan { Plan }
 import ./script { Passage }
-import ./speech { Piece }
 import ./story { Item, Paragraph }
+import ./wording { Piece }
 
 pub type Figures = as_written | in_words
 

@@ -1,9 +1,10 @@
 import ./clock { second }
 import ./speech { Presenter }
+import ./wording { Wording }
 
 // At this pace, each word takes a second.
 fn said(words: Int) -> Paragraph {
-  :speech(Speech(Presenter { name: "A", pace: 60 }, [:words("la ".repeat(words))]))
+  :speech(Speech(Presenter { name: "A", pace: 60 }, Wording("la ".repeat(words))))
 }
 
 fn pictures(seconds: Int, take paragraphs: List<Paragraph>) -> Item {
