@@ -1,7 +1,7 @@
 // A paragraph of a presenter's words, and how long it takes to read.
 import ./clock { Length }
 import ./figures
-import ./wording { Piece, Wording }
+import ./wording { Piece, Wording, closed_up, first_aside_comes_out, has_no_brackets, is_aside }
 
 pub type Pace = Int where it >= 1  // words a minute
 
@@ -31,10 +31,24 @@ pub fn Speech.new(take presenter: Presenter, take wording: Wording) -> Speech {
   Speech { presenter, pieces: wording.pieces, length, has_words }
 }
 
-pub proof fn hints_and_directions_add_no_time(marked: Wording, plain: Wording, reader: Presenter) {
-  require marked.spoken == plain.spoken
+// Taking out a paragraph's first aside doesn't change its time, and so nor does taking out them
+// all.
+pub proof fn hints_and_directions_add_no_time(
+  marked: Str,
+  plain: Str,
+  before: [u8],
+  aside: [u8],
+  after: [u8],
+  reader: Presenter,
+) {
+  require has_no_brackets(before) and is_aside(aside) and marked == before + aside + after
+  require plain == closed_up(before, aside[0] == '{', after)
 
-  claim if Speech(reader, marked) returns with_asides and Speech(reader, plain) returns without {
-    with_asides.length == without.length
+  claim if Wording(marked) returns with_aside and Wording(plain) returns without {
+    if Speech(reader, with_aside) returns first and Speech(reader, without) returns second {
+      first.length == second.length and first.has_words == second.has_words
+    }
   }
+
+  first_aside_comes_out(before, aside, after)
 }

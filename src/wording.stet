@@ -10,6 +10,8 @@ pub fn Piece.text(self) -> Str {
   }
 }
 
+pub spec fn written(pieces: [Piece]) -> [u8] { pieces.flat_map(piece => piece.text().bytes) }
+
 // The pieces are the paragraph as it's written, for the prompter. Only `spoken` is timed.
 pub type Wording { pub readonly pieces: List<Piece>, pub readonly spoken: Text }
 
@@ -19,6 +21,8 @@ pub table BracketError | message: Str {
 }
 
 const brackets = ascii_set("[]\{}")
+const blanks = ascii_set(" ")
+const lookahead = 9  // The longest ending has five bytes, and the character after it up to four.
 
 fn starts_with_letter(text: [u8]) -> Bool {
   text.decode_char(0) is some((first, _)) and unicode.is_letter(first)
@@ -35,6 +39,53 @@ fn starts_with_ending(text: [u8]) -> Bool {
   })
 }
 
+pub spec fn has_no_brackets(text: [u8]) -> Bool {
+  every byte in text { not brackets.has(byte) }
+}
+
+pub spec fn is_aside(text: [u8]) -> Bool {
+  text.size >= 2
+    and (text[0], text[text.size - 1]) is ('[', ']') | ('{', '}')
+    and has_no_brackets(text[1..text.size - 1])
+}
+
+// The text with one aside taken out. Only the spaces where it stood can change.
+pub spec fn closed_up(before: [u8], is_hint: Bool, after: [u8]) -> [u8] {
+  claim result.filter(byte => byte != ' ') == (before + after).filter(byte => byte != ' ')
+
+  // Unless an ending follows, a hint changes nothing, and nor does a direction beside a space.
+  claim if after.is_empty() or after[0] == ' ' { result == before + after }
+  claim if not starts_with_ending(after.first_items(lookahead))
+      and (is_hint or before.is_empty() or before.last() == ' ') {
+    result == before + after
+  }
+
+  next = after.first_items(lookahead)
+  if starts_with_ending(next) { return before.trim_end_chars(blanks) + after }
+  if not is_hint and starts_a_word(next) and before.size > 0 and before[before.size - 1] != ' ' {
+    return before + [' '] + after
+  }
+
+  before + after
+}
+
+// Takes out the asides one at a time. It's none if the brackets don't pair up.
+pub spec fn without_asides(text: [u8]) -> [u8]? {
+  decreases text.size
+
+  open = text.find_in(brackets) else return text
+  close = open + 1 + (try text[open + 1..].find_in(brackets))
+  if (text[open], text[close]) is not (('[', ']') | ('{', '}')) { return none }
+  without_asides(closed_up(text[..open], text[open] == '{', text[close + 1..]))
+}
+
+pub proof fn first_aside_comes_out(before: [u8], aside: [u8], after: [u8]) {
+  require has_no_brackets(before) and is_aside(aside)
+
+  claim without_asides(before + aside + after)
+    == without_asides(closed_up(before, aside[0] == '{', after))
+}
+
 // Returns where the aside that begins at `start` ends.
 fn end_of_aside(text: Str, start: Size) -> Size {
   if text[start] is ']' | '}' { fail BracketError.unopened }
@@ -45,8 +96,20 @@ fn end_of_aside(text: Str, start: Size) -> Size {
 }
 
 pub fn Wording.new(paragraph: Str) -> Wording {
+  claim if has_no_brackets(paragraph) { succeeds and result.spoken == paragraph }
+  claim fails == (without_asides(paragraph) is none)
+  claim if succeeds {
+    without_asides(paragraph) is some(said) and result.spoken == said
+  }
+
+  claim if succeeds { written(result.pieces) == paragraph }
+
   var pieces = List<Piece>(), spoken = "", rest = paragraph
   while rest.bytes.find_in(brackets) is some(start) {
+    invariant has_no_brackets(spoken)
+    invariant without_asides(paragraph) == without_asides(spoken.bytes + rest.bytes)
+    invariant written(pieces) + rest.bytes == paragraph
+
     end = end_of_aside(rest, start)
     is_hint = rest[start] == '{'
     if start > 0 { pieces.push(:words(rest[..start])) }
@@ -55,10 +118,11 @@ pub fn Wording.new(paragraph: Str) -> Wording {
     rest = rest[end..]
 
     // There's one word in "Nguyen {nwen}'s", and there are two in "over[CAM 2]now".
-    if starts_with_ending(rest) {
-      spoken.truncate(spoken.trim_end().size)
+    next = rest.bytes.first_items(lookahead)
+    if starts_with_ending(next) {
+      spoken.truncate(spoken.trim_end_chars(blanks).size)
     } else if not is_hint
-        and starts_a_word(rest)
+        and starts_a_word(next)
         and spoken.bytes.last() is not (none | some(' ')) {
       spoken.push(' ')
     }
