@@ -55,6 +55,7 @@ Words
 Scripts and files
 - A line that starts with capitals and a colon has to name a presenter, and so a misspelled name is
   refused. To have "BREAKING: …" read out, put the presenter's name in front of it.
+- Directions before a name don't hide it, even if one of them began on an earlier line.
 - A script is UTF-8. Only its first mistake is reported, and then nothing is written.
 - The prompter copy keeps hints and directions, spaced as they were written. It names the reader of
   every paragraph, has a cue for each clip and picture sequence, and leaves out the heading of a

@@ -6,7 +6,7 @@ import ./markers { Marker }
 import ./script { Heading, Optional, Passage, Script, Segment }
 import ./speech { Presenter, Speech }
 import ./story { Item, Paragraph, Pictures }
-import ./wording { Wording }
+import ./wording { Wording, split_continued_aside }
 
 pub data Mistake { line: Int, message: Text }
 
@@ -81,8 +81,10 @@ fn Parser.find_presenter(self, name: Str) -> Presenter? {
 }
 
 fn Parser.add_copy(edit self, line: Str) {
-  label = markers.split_label(line) else return @add_text(line)
+  (continued, rest) = split_continued_aside(line)
+  label = markers.split_label(rest) else return @add_text(line)
   presenter = @find_presenter(label.name) else return @add_text(line)
+  if not continued.is_empty() { @add_text(continued) }
   @end_paragraph()
   edit story = @story else fail @mistake("this needs a @story above it")
   story.speaker = presenter

@@ -23,6 +23,12 @@ test "a paragraph ends at a blank line, a name or a marker" {
   expect item_seconds("ANNA: a\nTonight: b") == [3]
 }
 
+test "a direction that runs over two lines doesn't hide a name, or make one" {
+  expect item_seconds("ANNA: a [turn to\nthe desk] BEN: b c") == [1, 1]
+  expect item_seconds("ANNA: a [cut to\nBEN: wide shot] b") == [2]
+  expect item_seconds("ANNA: a \{say\nit} b: c") == [3]
+}
+
 test "pictures hold the paragraphs that are read over them" {
   expect item_seconds("@pictures 0:02\nANNA: a b\nBEN: c d\n@end\ne f") == [3, 1]
 }

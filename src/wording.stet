@@ -86,6 +86,16 @@ pub proof fn first_aside_comes_out(before: [u8], aside: [u8], after: [u8]) {
     == without_asides(closed_up(before, aside[0] == '{', after))
 }
 
+// Splits a line after the end of an aside that began on an earlier one. If there's none, the first
+// part is empty.
+pub fn split_continued_aside(line: Str) -> (Str, Str) {
+  if line.bytes.find_in(brackets) is some(at) and line[at] is ']' | '}' {
+    return (line[..at + 1], line[at + 1..])
+  }
+
+  ("", line)
+}
+
 // Returns where the aside that begins at `start` ends.
 fn end_of_aside(text: Str, start: Size) -> Size {
   if text[start] is ']' | '}' { fail BracketError.unopened }
