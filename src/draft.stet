@@ -8,6 +8,10 @@ fn is_clip(entry: Entry) -> Bool { entry.item is :clip(_) }
 
 fn is_spoken(entry: Entry) -> Bool { entry.item.is_spoken() }
 
+fn is_in_another_passage(entry: Entry, optional: Optional?) -> Bool {
+  entry.optional is not none and entry.optional != optional
+}
+
 // A clip's introduction is the last thing that's spoken before it.
 spec fn introduces(entries: [Entry], words: Int, clip: Int) -> Bool {
   0 <= words < clip < entries.size
@@ -16,15 +20,20 @@ spec fn introduces(entries: [Entry], words: Int, clip: Int) -> Bool {
     and every between in words + 1..clip { not is_spoken(entries[between]) }
 }
 
+spec fn is_first_clip(entries: [Entry], words: Int, clip: Int) -> Bool {
+  introduces(entries, words, clip)
+    and every between in words..clip { not is_clip(entries[between]) }
+}
+
 pub type Draft { pub readonly entries: List<Entry> = [], last_spoken: Int? = none }
   // This saves a search for each clip in a long run of them.
   claim @last_spoken == @entries.find_last_where(is_spoken)
 
-  // If an introduction can be dropped, so is every clip that it leads into.
+  // If an introduction can be dropped, so is every clip that it leads into, and all between them.
   claim every words in 0..@entries.size {
     every clip in 0..@entries.size {
       if introduces(@entries, words, clip) and @entries[words].optional is not none {
-        @entries[clip].optional == @entries[words].optional
+        every at in words..=clip { @entries[at].optional == @entries[words].optional }
       }
     }
   }
@@ -32,8 +41,7 @@ pub type Draft { pub readonly entries: List<Entry> = [], last_spoken: Int? = non
   // The first clip after an introduction is never dropped without it.
   claim every words in 0..@entries.size {
     every clip in 0..@entries.size {
-      if introduces(@entries, words, clip)
-          and every between in words..clip { not is_clip(@entries[between]) } {
+      if is_first_clip(@entries, words, clip) {
         @entries[clip].optional == @entries[words].optional
       }
     }
@@ -42,20 +50,61 @@ pub type Draft { pub readonly entries: List<Entry> = [], last_spoken: Int? = non
 // The markings would let a clip and its introduction be dropped separately.
 pub data Separated {}
 
-pub fn Draft.new() -> Draft { Draft {} }
+pub fn Draft.new() -> Draft {
+  claim result.entries.is_empty()
+
+  Draft {}
+}
 
 // An optional clip takes an unmarked introduction into its passage. It doesn't work the other way,
 // or one optional sentence could cost a report that nobody had marked.
 pub fn Draft.add(edit self, take item: Item, optional: Optional?) {
+  spec earlier = (old @entries)
+  spec added = earlier + [Entry { item: old item, optional }]
+
+  // The item goes on the end, and no earlier one is lost or moved.
+  claim if succeeds {
+    @entries.size == added.size
+      and @entries[earlier.size].optional == optional
+      and every at in 0..added.size { @entries[at].item == added[at].item }
+  }
+
+  // A marking that the script gave is never changed. The only entries that gain one are a clip's
+  // introduction and what lies between them, and it's the clip's.
+  claim if succeeds {
+    every at in 0..earlier.size {
+      if @entries[at].optional != earlier[at].optional {
+        earlier[at].optional is none
+          and @entries[at].optional == optional
+          and earlier.find_last_where(is_spoken) is some(words)
+          and words <= at
+          and introduces(added, words, earlier.size)
+          and (is_first_clip(added, words, earlier.size) or earlier[words].optional == optional)
+      }
+    }
+  }
+
+  // Only a clip is refused, when it or its introduction is optional, and another passage is in the
+  // way.
+  claim if fails {
+    @entries == earlier
+      and earlier.find_last_where(is_spoken) is some(words)
+      and introduces(added, words, earlier.size)
+      and (earlier[words].optional is not none
+        or (optional is not none and is_first_clip(added, words, earlier.size)))
+      and any entry in earlier[words..] { is_in_another_passage(entry, optional) }
+  }
+
   if item is :clip(_) and @last_spoken is some(words) {
-    if @entries[words].optional is not none {
-      if @entries[words].optional != optional { fail Separated {} }
-    } else if optional is not none and not @entries[words..].any(is_clip) {
-      if @entries[words..].any(entry => entry.optional is not none and entry.optional != optional) {
+    // Any earlier clip has already settled the markings as far as itself.
+    previous = @entries.find_last_where(entry => is_spoken(entry) or is_clip(entry))
+      else panic("the introduction is spoken")
+    if @entries[words].optional is not none or (optional is not none and previous == words) {
+      if @entries[previous..].any(entry => is_in_another_passage(entry, optional)) {
         fail Separated {}
       }
 
-      for at in words..@entries.size { @entries[at].optional = optional }
+      for at in previous..@entries.size { @entries[at].optional = optional }
     }
   }
 
