@@ -1,5 +1,10 @@
 // A story as it's being read, which keeps each clip in one passage with its introduction.
-import ./script { Heading, Optional, Passage }
+part proofs/draft
+
+import ./passage {
+  Heading, Optional, Passage, has_clip, has_speech, keeps_clips_with_introductions, leads_into,
+  leads_straight_into,
+}
 import ./story { Item }
 
 pub data Entry { item: Item, optional: Optional? }
@@ -113,9 +118,67 @@ pub fn Draft.add(edit self, take item: Item, optional: Optional?) {
   @entries.push(entry)
 }
 
+// The bounds cut the entries wherever the marking changes, and nowhere else.
+spec fn are_runs(entries: [Entry], bounds: [Int]) -> Bool {
+  bounds.size >= 1
+    and bounds[0] == 0
+    and bounds[bounds.size - 1] == entries.size
+    and (every run in 1..bounds.size { 0 <= bounds[run - 1] < bounds[run] <= entries.size })
+    and (every run in 1..bounds.size {
+      every at in bounds[run - 1]..bounds[run] {
+        entries[at].optional == entries[bounds[run - 1]].optional
+      }
+    })
+    and every run in 1..bounds.size - 1 {
+      entries[bounds[run]].optional != entries[bounds[run] - 1].optional
+    }
+}
+
+fn run_bounds(entries: [Entry]) -> List<Int> {
+  claim are_runs(entries, result)
+
+  var bounds: List<Int> = [0]
+  for end in 1..entries.size {
+    if entries[end].optional != entries[end - 1].optional { bounds.push(end) }
+  }
+
+  if not entries.is_empty() { bounds.push(entries.size) }
+  bounds
+}
+
+spec fn entries_of(passages: [Passage]) -> [Entry] {
+  passages.flat_map(passage => passage.items.map(item => Entry {
+    item,
+    optional: passage.optional,
+  }))
+}
+
 pub fn Draft.passages(self, heading: Heading) -> List<Passage> {
+  // Every item is there once, in order, with its marking.
+  claim entries_of(result) == @entries
+  claim result.size >= 1 and every passage in result { passage.heading == heading }
+  claim every at in 1..result.size { result[at - 1].optional != result[at].optional }
+  claim keeps_clips_with_introductions(result)
+
   if @entries.is_empty() { return [Passage { heading, items: [], optional: none }] }
-  @entries.chunks_by(entry => entry.optional.map(optional => optional.line)).map(run => {
-    Passage { heading, items: run.map(entry => entry.item), optional: run[0].optional }
+  bounds = run_bounds(@entries)
+  passages = List.filled_by(bounds.size - 1, run => Passage {
+    heading,
+    items: @entries[bounds[run]..bounds[run + 1]].map(entry => entry.item),
+    optional: @entries[bounds[run]].optional,
   })
+
+  proof passages_hold_the_entries(@entries, bounds, passages, passages.size)
+  prove every words in 0..passages.size {
+    every clip in 0..passages.size {
+      if leads_into(passages, words, clip) {
+        passages[words].optional is none
+          and if leads_straight_into(passages, words, clip) { passages[clip].optional is none }
+      }
+    }
+  } by {
+    parted_introduction_stays(self, bounds, passages, words, clip)
+  }
+
+  passages
 }

@@ -1,6 +1,6 @@
 // Chooses which optional passages to drop.
 import ./clock { Length }
-import ./script { Priority }
+import ./passage { Priority }
 
 // A passage's place on air. It has no priority if it has to stay.
 pub data Slot { length: Length, priority: Priority?, is_dropped: Bool = false }

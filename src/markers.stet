@@ -1,7 +1,7 @@
 // Reads one line of a script that says who's speaking, or that begins with @.
 import unicode
 import ./clock { Length }
-import ./script { Priority }
+import ./passage { Priority }
 import ./speech { Pace, Presenter }
 import ./story { Clip, Pictures }
 

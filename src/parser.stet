@@ -3,7 +3,8 @@ import unicode
 import ./clock
 import ./draft { Draft }
 import ./markers { Marker }
-import ./script { Heading, Optional, Passage, Script, Segment }
+import ./passage { Heading, Optional, Passage }
+import ./script { Script, Segment }
 import ./speech { Presenter, Speech }
 import ./story { Item, Paragraph, Pictures }
 import ./wording { Wording, split_continued_aside }

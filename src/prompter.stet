@@ -2,7 +2,7 @@
 import ./clock { Length, show_length, show_time }
 import ./figures
 import ./plan { Plan }
-import ./script { Passage }
+import ./passage { Passage }
 import ./story { Item, Paragraph }
 import ./wording { Piece }
 

@@ -2,7 +2,7 @@
 import unicode
 import ./clock { Length, show_length, show_time }
 import ./plan { Outcome, Plan }
-import ./script { Optional, Passage, Priority }
+import ./passage { Optional, Passage, Priority }
 
 fn story_row(plan: Plan, first: Size, end: Size) -> List<Text> {
   slots = plan.slots[first..end]

@@ -1,0 +1,72 @@
+// The parts of a story that stay or go as one.
+import ./clock { Length }
+import ./story { Item }
+
+// The line tells apart two stories that have the same title.
+pub data Heading { title: Text, line: Int }
+
+pub type Priority = Int where it >= 1  // 1 is the first to go.
+
+// The marker that makes a passage optional.
+pub data Optional { priority: Priority, label: Text, line: Int }
+
+// A run of one story's items, which stay or go together. Every story has at least one passage, even
+// if that's empty.
+pub data Passage { heading: Heading, items: List<Item>, optional: Optional? }
+
+pub fn Passage.length(self) -> Length { @items.sum(item => item.length()) }
+
+pub fn Passage.has_introduced_clip(self) -> Bool {
+  claim result
+    == any clip in 0..@items.size { @items[clip] is :clip(_) and has_speech(@items[..clip]) }
+
+  words = @items.find_where(item => item.is_spoken()) else return false
+  @items[words..].any(item => item is :clip(_))
+}
+
+pub spec fn has_speech(items: [Item]) -> Bool {
+  any item in items { item.is_spoken() }
+}
+
+pub spec fn has_clip(items: [Item]) -> Bool {
+  any item in items { item is :clip(_) }
+}
+
+// There's a clip with nothing spoken before it.
+pub spec fn opens_with_clip(items: [Item]) -> Bool {
+  any at in 0..items.size { items[at] is :clip(_) and not has_speech(items[..at]) }
+}
+
+// There's speech with no clip after it.
+pub spec fn closes_with_speech(items: [Item]) -> Bool {
+  any at in 0..items.size { items[at].is_spoken() and not has_clip(items[at..]) }
+}
+
+// The passage at `clip` has a clip whose introduction is in an earlier one, at `words`.
+pub spec fn leads_into(passages: [Passage], words: Int, clip: Int) -> Bool {
+  0 <= words < clip < passages.size
+    and passages[words].heading == passages[clip].heading
+    and has_speech(passages[words].items)
+    and opens_with_clip(passages[clip].items)
+    and every between in words + 1..clip { not has_speech(passages[between].items) }
+}
+
+// That clip is also the first since the introduction.
+pub spec fn leads_straight_into(passages: [Passage], words: Int, clip: Int) -> Bool {
+  leads_into(passages, words, clip)
+    and closes_with_speech(passages[words].items)
+    and every between in words + 1..clip { not has_clip(passages[between].items) }
+}
+
+// A clip that shares a passage with its introduction stays or goes with it. If they're in different
+// passages, the introduction has to stay, and so does the first clip after it.
+pub spec fn keeps_clips_with_introductions(passages: [Passage]) -> Bool {
+  every words in 0..passages.size {
+    every clip in 0..passages.size {
+      if leads_into(passages, words, clip) {
+        passages[words].optional is none
+          and if leads_straight_into(passages, words, clip) { passages[clip].optional is none }
+      }
+    }
+  }
+}
