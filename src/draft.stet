@@ -30,7 +30,11 @@ spec fn is_first_clip(entries: [Entry], words: Int, clip: Int) -> Bool {
     and every between in words..clip { not is_clip(entries[between]) }
 }
 
-pub type Draft { pub readonly entries: List<Entry> = [], last_spoken: Int? = none }
+pub type Draft {
+  pub readonly heading: Heading,
+  pub readonly entries: List<Entry> = [],
+  last_spoken: Int? = none,
+}
   // This saves a search for each clip in a long run of them.
   claim @last_spoken == @entries.find_last_where(is_spoken)
 
@@ -55,10 +59,10 @@ pub type Draft { pub readonly entries: List<Entry> = [], last_spoken: Int? = non
 // The markings would let a clip and its introduction be dropped separately.
 pub data Separated {}
 
-pub fn Draft.new() -> Draft {
-  claim result.entries.is_empty()
+pub fn Draft.new(take heading: Heading) -> Draft {
+  claim result.heading == heading and result.entries.is_empty()
 
-  Draft {}
+  Draft { heading }
 }
 
 // An optional clip takes an unmarked introduction into its passage. It doesn't work the other way,
@@ -66,6 +70,8 @@ pub fn Draft.new() -> Draft {
 pub fn Draft.add(edit self, take item: Item, optional: Optional?) {
   spec earlier = (old @entries)
   spec added = earlier + [Entry { item: old item, optional }]
+
+  claim @heading == old @heading
 
   // The item goes on the end, and no earlier one is lost or moved.
   claim if succeeds {
@@ -153,17 +159,20 @@ spec fn entries_of(passages: [Passage]) -> [Entry] {
   }))
 }
 
-pub fn Draft.passages(self, heading: Heading) -> List<Passage> {
+pub fn Draft.passages(self) -> List<Passage> {
   // Every item is there once, in order, with its marking.
   claim entries_of(result) == @entries
-  claim result.size >= 1 and every passage in result { passage.heading == heading }
+  claim result.size >= 1 and every passage in result { passage.heading == @heading }
   claim every at in 1..result.size { result[at - 1].optional != result[at].optional }
   claim keeps_clips_with_introductions(result)
 
-  if @entries.is_empty() { return [Passage { heading, items: [], optional: none }] }
+  if @entries.is_empty() {
+    return [Passage { heading: @heading, items: [], optional: none }]
+  }
+
   bounds = run_bounds(@entries)
   passages = List.filled_by(bounds.size - 1, run => Passage {
-    heading,
+    heading: @heading,
     items: @entries[bounds[run]..bounds[run + 1]].map(entry => entry.item),
     optional: @entries[bounds[run]].optional,
   })

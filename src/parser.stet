@@ -3,7 +3,7 @@ import unicode
 import ./clock
 import ./draft { Draft }
 import ./markers { Marker }
-import ./passage { Heading, Optional, Passage }
+import ./passage { Heading, Optional }
 import ./script { Script, Segment }
 import ./speech { Presenter, Speech }
 import ./story { Item, Paragraph, Pictures }
@@ -14,7 +14,7 @@ pub data Mistake { line: Int, message: Text }
 // Something that began on an earlier line and hasn't ended yet.
 type Open<T> { line: Int, value: T }
 
-type OpenStory { heading: Heading, speaker: Presenter? = none, draft: Draft = Draft() }
+type OpenStory { draft: Draft, speaker: Presenter? = none }
 
 type Stage = before_start | on_air(since: Int) | finished
 
@@ -23,7 +23,7 @@ type Parser {
   stage: Stage = :before_start,
   script: Script = Script { title: none, segments: [] },
   presenters: Map<Text, Presenter> = Map(),
-  passages: List<Passage> = [],
+  stories: List<Draft> = [],
   story: OpenStory? = none,
   optional: Optional? = none,
   pictures: Open<Pictures>? = none,
@@ -94,7 +94,7 @@ fn Parser.add_copy(edit self, line: Str) {
 
 fn Parser.end_story(edit self) {
   story = @story.take() else return
-  @passages.append(story.draft.passages(story.heading))
+  @stories.push(story.draft)
 }
 
 fn Parser.segment_start(self) -> Int {
@@ -108,7 +108,7 @@ fn Parser.end_segment(edit self, time_of_day: Int, ending: Str) -> Int {
   start = @segment_start()
   deadline = clock.next_time(time_of_day, start)
     else fail @mistake("this time isn't in the twelve hours from {clock.show_time(start)}")
-  @script.segments.push(Segment { start, passages: replace(edit @passages, []), deadline, ending })
+  @script.segments.push(Segment(start, replace(edit @stories, []), deadline, ending))
   deadline
 }
 
@@ -149,7 +149,7 @@ fn Parser.add_marker(edit self, take marker: Marker) {
     :story(title) => {
       _ = @segment_start()
       @end_story()
-      @story = OpenStory { heading: Heading { title, line: @line } }
+      @story = OpenStory { draft: Draft(Heading { title, line: @line }) }
     }
     :clip(clip) => @add_item(:clip(clip), @line)
     :pictures(pictures) => @pictures = Open { line: @line, value: pictures }

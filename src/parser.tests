@@ -1,4 +1,5 @@
 import ./clock { minute, second }
+import ./passage { Passage }
 
 // Wraps some lines, of which the first is line 5. ANNA takes a second a word, and BEN half that.
 fn in_story(lines: Str) -> Text {

@@ -1,7 +1,38 @@
 // A whole script, once it has been read.
-import ./passage { Passage }
+part proofs/script
+
+import ./draft { Draft }
+import ./passage { Passage, keeps_clips_with_introductions, leads_into, leads_straight_into }
 
 // What's on air between two fixed times. It ends with a break, or with the finish.
-pub data Segment { start: Int, passages: List<Passage>, deadline: Int, ending: Text }
+pub type Segment {
+  pub readonly start: Int,
+  pub readonly passages: List<Passage>,
+  pub readonly deadline: Int,
+  pub readonly ending: Text,
+}
+  claim keeps_clips_with_introductions(@passages)
 
 pub data Script { title: Text?, segments: List<Segment> }
+
+pub fn Segment.new(start: Int, stories: [Draft], deadline: Int, ending: Str) -> Segment {
+  require every at in 1..stories.size { stories[at - 1].heading.line < stories[at].heading.line }
+  claim result.start == start and result.deadline == deadline and result.ending == ending
+  claim result.passages == stories.flat_map(story => story.passages())
+
+  var passages = List<Passage>()
+  for at, story in stories {
+    invariant keeps_clips_with_introductions(passages)
+    invariant if at > 0 {
+      every passage in passages { passage.heading.line <= stories[at - 1].heading.line }
+    }
+
+    invariant passages == stories[..at].flat_map(done => done.passages())
+
+    more = story.passages()
+    proof stories_stay_apart(passages, more)
+    passages.append(more)
+  }
+
+  Segment { start, passages, deadline, ending }
+}
