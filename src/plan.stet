@@ -1,23 +1,55 @@
 // Fits a segment to its fixed end, and works backward from there.
 import ./clock { Length, second }
 import ./drops { Slot, kept_time, kept_time_from, required_time }
+import ./passage { leads_into, leads_straight_into }
 import ./script { Segment }
 
 // How a segment ends, in whole seconds. It's on time if it ends within its last second.
 pub type Outcome = over(Int) | on_time | under(Int)
 
-pub data Plan {
-  segment: Segment,
+pub type Plan {
+  pub readonly segment: Segment,
 
   // Each list has an entry for each of the segment's passages.
-  slots: List<Slot>,
-  latest_starts: List<Int>,
-  outcome: Outcome,
+  pub readonly slots: List<Slot>,
+  pub readonly latest_starts: List<Int>,
+  pub readonly outcome: Outcome,
 
   // These are for the script as it was written, with nothing dropped.
-  uncut_starts: List<Int>,
-  uncut_outcome: Outcome,
+  pub readonly uncut_starts: List<Int>,
+  pub readonly uncut_outcome: Outcome,
 }
+  claim @slots.size == @segment.passages.size
+    and @latest_starts.size == @slots.size
+    and @uncut_starts.size == @slots.size
+
+  claim every at in 0..@slots.size {
+    is_latest_start(@latest_starts[at], kept_time(@slots[at..]), @segment.deadline)
+      and is_latest_start(@uncut_starts[at], written_time(@slots[at..]), @segment.deadline)
+  }
+
+  claim is_honest(@outcome, kept_time(@slots), available_time(@segment))
+  claim is_honest(@uncut_outcome, written_time(@slots), available_time(@segment))
+
+  // The sheet only lists drops if the script is over as it's written, so none may be made
+  // otherwise.
+  claim if @uncut_outcome is not :over(_) {
+    every slot in @slots { not slot.is_dropped }
+  }
+
+  // A clip that's kept has its introduction, and an introduction that's kept has its first clip.
+  claim every words in 0..@slots.size {
+    every clip in 0..@slots.size {
+      if leads_into(@segment.passages, words, clip) {
+        not @slots[words].is_dropped
+          and if leads_straight_into(@segment.passages, words, clip) { not @slots[clip].is_dropped }
+      }
+    }
+  }
+
+pub spec fn available_time(segment: Segment) -> Int { segment.deadline - segment.start }
+
+spec fn written_time(slots: [Slot]) -> Int { slots.sum(slot => slot.length) }
 
 // Says that `start` is the last whole second from which `length` ends by the deadline.
 spec fn is_latest_start(start: Int, length: Int, deadline: Int) -> Bool {
@@ -58,8 +90,8 @@ fn outcome_of(length: Int, available: Int) -> Outcome {
 }
 
 pub fn Plan.new(segment: Segment) -> Plan {
-  spec available = segment.deadline - segment.start
-  claim result.segment == segment and result.slots.size == segment.passages.size
+  spec available = available_time(segment)
+  claim result.segment == segment
   claim every at in 0..result.slots.size {
     result.slots[at].length == segment.passages[at].length()
       and result.slots[at].priority == segment.passages[at].optional?.priority
@@ -73,11 +105,6 @@ pub fn Plan.new(segment: Segment) -> Plan {
     }
   }
 
-  claim every at in 0..result.slots.size {
-    is_latest_start(result.latest_starts[at], kept_time(result.slots[at..]), segment.deadline)
-  }
-
-  claim is_honest(result.outcome, kept_time(result.slots), available)
   claim if result.outcome is :over(_) { kept_time(result.slots) == required_time(result.slots) }
 
   var slots = segment.passages.map(passage => Slot {

@@ -9,7 +9,6 @@ import ./wording { Piece }
 pub type Figures = as_written | in_words
 
 fn kept_passages(plan: Plan) -> List<Passage> {
-  require plan.slots.size == plan.segment.passages.size
   claim result == range_list(0, plan.slots.size)
     .filter(at => not plan.slots[at].is_dropped)
     .map(at => plan.segment.passages[at])
