@@ -6,10 +6,12 @@ import cli
 import file_details
 import io
 import system
+import ./drops { kept_time }
 import ./parser
-import ./plan { Plan }
+import ./plan { Plan, available_time }
 import ./prompter
 import ./report
+import ./script { Script }
 
 // Times a marked news script, gives each story its latest start, and proposes drops.
 data Options {
@@ -48,7 +50,39 @@ fn is_the_script(output: Path, named: Path?, redirected: io.File?) -> Bool {
     and file_details.metadata_of(file).is_same_file(existing)
 }
 
+fn exit_for(plans: [Plan]) -> Exit {
+  claim result
+    == if plans.any(plan => kept_time(plan.slots) > available_time(plan.segment)) {
+      :overruns
+    } else {
+      :fits
+    }
+
+  if plans.any(plan => plan.outcome is :over(_)) { :overruns } else { :fits }
+}
+
+spec fn covers(plans: [Plan], script: Script) -> Bool {
+  plans.map(plan => plan.segment) == script.segments
+}
+
 fn run(options: Options) -> Exit {
+  // The sheet, the prompter copy and the exit code come from the same plans, of every segment.
+  claim before report.write(_, plans) {
+    any parser.parse(_) returned script { covers(plans, script) }
+  }
+
+  claim before report.write(_, plans) {
+    every prompter.write(_, prompted, _) returned _ { prompted == plans }
+  }
+
+  claim if succeeds {
+    any report.write(_, plans) returned _ { result == exit_for(plans) }
+  }
+
+  claim if succeeds and options.prompter is not none {
+    prompter.write returned _ and io.save_or_print returned _
+  }
+
   source = read_script(options) catch io.Error(e) {
     fail Failure { exit: :bad_input, message: e.unquoted() }
   }
@@ -73,10 +107,13 @@ fn run(options: Options) -> Exit {
     fail Failure { exit: :lost_output, message: "the timing sheet is incomplete: {e.unquoted()}" }
   }
 
-  if plans.any(plan => plan.outcome is :over(_)) { :overruns } else { :fits }
+  exit_for(plans)
 }
 
 fn main() -> u8 {
+  claim if run(_) returned :fits { result == 0 }
+  claim if run(_) returned :overruns { result == 1 }
+
   options = cli.read<Options>("backtime") catch e { return cli.report(e) }
   exit = run(options) catch failure {
     return io.report(failure.exit.code, "backtime: {system.unquoted_line(failure.message)}")

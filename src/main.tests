@@ -72,6 +72,15 @@ test "time to fill in one segment doesn't cover an overrun in another" with scen
   })
 }
 
+test "an overrun before a break is reported, though the finish is on time" with scenarios {
+  with_tool(() => {
+    result = run_command("-", input: bulletin.replace("@clip 0:40", "@clip 0:46"))
+    expect result.exit_code == 1
+    expect result.stdout.contains("OVERRUN of 1 second.\n")
+      and result.stdout.ends_with("On time.\n")
+  })
+}
+
 test "the prompter copy leaves out the drops, and the heading of a story that's gone"
     with scenarios {
   expected = """
