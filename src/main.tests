@@ -1,5 +1,6 @@
 // These tests run the real main on a simulated machine.
 import server/scenarios { CommandResult, check_all_or_nothing, read_file, run_command }
+import ./model { Bulletin, Model }
 
 // ANNA takes half a second a word.
 const bulletin = """
@@ -118,6 +119,16 @@ test "the prompter copy leaves out the drops, and the heading of a story that's 
     expect read_file("out.txt") == expected
       .replace("250", "two hundred and fifty")
       .replace("3.5%", "three point five per cent")
+  })
+}
+
+test "the exit code, the sheet and the saved copy match the model's" (generated: Bulletin)
+    with scenarios {
+  model = Model(generated)
+  with_tool(() => {
+    expect run_command("- --prompter old.txt", input: model.source())
+      == CommandResult { exit_code: if model.overruns { 1 } else { 0 }, stdout: model.sheet }
+    expect read_file("old.txt") == model.prompter_copy()
   })
 }
 

@@ -1,5 +1,6 @@
 // Compares whole generated scripts with a plain model. The model counts in exact ticks, and drops
 // as an editor would: by priority until it fits, and then putting back what there's room for.
+import unicode
 import ./parser
 import ./plan { Plan }
 import ./prompter
@@ -13,113 +14,292 @@ table Reader | label: Str | ticks_a_word: Int {
 }
 
 type Small = Int where 0 <= it <= 9
-type Rank = Int where 0 <= it <= 3  // A block of rank 0 has to stay.
-type Kind = talk | voice_over(seconds: Small) | report(seconds: Small, marks_only_the_clip: Bool)
-type Block { starts_story: Bool, reader: Reader, extra_words: Small, kind: Kind, rank: Rank }
+type Rank = Int where 1 <= it <= 3
+type Paragraph = said(Reader, extra_words: Small) | direction | punctuation(Reader)
+type Paragraphs = List<Paragraph> where it.size <= 4
 
-// Three words and the extra ones. The hint says which block this is.
-fn Block.speech(self, number: Int) -> Text {
-  "{@reader.label}: Block \{number {number}} 21 [CAM 2]{" la".repeat(@extra_words)}"
-}
+type Part =
+  | talk(Reader, extra_words: Small)
+  | live(Paragraph)
+  | pictures(Small, Paragraphs)
+  | clip(Small)
 
-fn Block.ticks(self) -> Int {
-  spoken = (3 + @extra_words) * @reader.ticks_a_word
-  match @kind {
-    :talk => spoken
-    :voice_over(seconds) => max(spoken, seconds * ticks_a_second)
-    :report(seconds, _) => spoken + seconds * ticks_a_second
+type Marking = required | optional(Rank, has_label: Bool) | as_before
+type Story = List<(Part, Marking)>
+type Stories = List<Story> where it.size <= 4
+
+// The share sets the time available, from nothing to a little more than the stories need.
+type Stretch { stories: Stories, share: u8, break_seconds: Small }
+type Stretches = List<Stretch> where 1 <= it.size <= 3
+type SecondOfDay = Int where 0 <= it < 86_400
+
+pub type Bulletin { start: SecondOfDay, stretches: Stretches }
+
+// What's said has four words and the extra ones. The hint tells it from any other paragraph.
+fn Paragraph.text(self, tag: Str) -> Text {
+  match self {
+    :said(reader, extra) => "{reader.label}: Item \{{tag}} 21 [CAM 2]'stop'{" la".repeat(extra)}"
+    :direction => "[CAM {tag}]"
+    :punctuation(reader) => "{reader.label}: [ROLL {tag}]."
   }
 }
 
-fn Block.source(self, number: Int) -> Text {
-  (open, close) = if @rank == 0 { ("", "") } else { ("@optional {@rank}\n", "@end\n") }
-  speech = "{@speech(number)}\n"
-  match @kind {
-    :talk => open + speech + close
-    :voice_over(seconds) => "{open}@pictures 0:0{seconds}\n{speech}@end\n{close}"
-    :report(seconds, true) => "{speech}{open}@clip 0:0{seconds} of {number}\n{close}"
-    :report(seconds, false) => "{open}{speech}@clip 0:0{seconds} of {number}\n{close}"
+fn Paragraph.ticks(self) -> Int {
+  if self is :said(reader, extra) { (4 + extra) * reader.ticks_a_word } else { 0 }
+}
+
+fn Part.paragraphs(self) -> List<Paragraph> {
+  match self {
+    :talk(reader, extra) => [:said(reader, extra)]
+    :live(paragraph) => [paragraph]
+    :pictures(_, paragraphs) => paragraphs
+    :clip(_) => []
   }
 }
 
-fn Block.prompter_lines(self, number: Int) -> List<Text> {
-  match @kind {
-    :talk => [@speech(number)]
-    :voice_over(seconds) => ["[PICTURES 0:0{seconds}.0]", @speech(number), "[END OF PICTURES]"]
-    :report(seconds, _) => [@speech(number), "[CLIP 0:0{seconds}.0 of {number}]"]
+fn Part.is_spoken(self) -> Bool { @paragraphs().any(paragraph => paragraph is :said(_, _)) }
+
+// Measures it in units of the caller's choice, with each paragraph rounded down.
+fn Part.length(self, units_a_second: Int) -> Int {
+  spoken = @paragraphs().sum(paragraph => paragraph.ticks() * units_a_second / ticks_a_second)
+  match self {
+    :pictures(seconds, _) | :clip(seconds) => max(spoken, seconds * units_a_second)
+    :talk(_, _) | :live(_) => spoken
   }
 }
 
-// Returns the ticks that each block has on air.
-fn model_airtimes(blocks: [Block], available: Int) -> List<Int> {
-  var airtimes = blocks.map(block => block.ticks())
-  order = List
-    .filled_by(blocks.size, at => at)
-    .filter(at => blocks[at].rank > 0)
-    .sorted_by(at => (blocks[at].rank, blocks[at].ticks(), -at))
-  for at in order {
-    if airtimes.sum() > available { airtimes[at] = 0 }
-  }
+// An @optional line.
+type Mark { rank: Rank, label: Text, line: Int }
 
-  for at in order.reversed() {
-    if airtimes[at] == 0 and airtimes.sum() + blocks[at].ticks() <= available {
-      airtimes[at] = blocks[at].ticks()
-    }
-  }
+// A part, with the line that it starts on.
+type Placed { part: Part, line: Int, mark: Mark? }
 
-  airtimes
+fn Placed.texts(self) -> List<Text> {
+  paragraphs = @part.paragraphs()
+  List.filled_by(paragraphs.size, at => paragraphs[at].text("{@line}.{at}"))
 }
 
-// Shows a time that's some ticks after 18:00:00.
+fn Placed.source(self) -> List<Text> {
+  spaced = @texts().flat_map(text => [text, ""])
+  match @part {
+    :pictures(seconds, _) => ["@pictures 0:0{seconds}"] + spaced + ["@end"]
+    :clip(seconds) => ["@clip 0:0{seconds} of {@line}"]
+    :talk(_, _) | :live(_) => spaced
+  }
+}
+
+fn Placed.prompter_blocks(self) -> List<Text> {
+  match @part {
+    :pictures(seconds, _) => ["[PICTURES 0:0{seconds}.0]"] + @texts() + ["[END OF PICTURES]"]
+    :clip(seconds) => ["[CLIP 0:0{seconds}.0 of {@line}]"]
+    :talk(_, _) | :live(_) => @texts()
+  }
+}
+
+// Gives a clip's mark to its introduction if need be. Returns false if they can't be kept together.
+fn introduce(edit story: List<Placed>, mark: Mark?) -> Bool {
+  words = story.find_last_where(placed => placed.part.is_spoken()) else return true
+  if story[words].mark is not none { return story[words].mark == mark }
+  if mark is none or story[words..].any(placed => placed.part is :clip(_)) { return true }
+  if story[words..].any(placed => placed.mark is not none and placed.mark != mark) { return false }
+  for at in words..story.size { story[at].mark = mark }
+  true
+}
+
+fn length_of(parts: [Placed], units_a_second: Int = ticks_a_second) -> Int {
+  parts.sum(placed => placed.part.length(units_a_second))
+}
+
+fn marked_with(parts: [Placed], mark: Mark) -> List<Placed> {
+  parts.filter(placed => placed.mark == mark)
+}
+
+fn without(parts: [Placed], drops: [Mark]) -> List<Placed> {
+  parts.filter(placed => not drops.any(mark => placed.mark == mark))
+}
+
+fn model_drops(parts: [Placed], available: Int) -> List<Mark> {
+  var marks = parts.filter_map(placed => placed.mark), drops = List<Mark>()
+  marks.dedup()
+  marks.retain(mark => length_of(marked_with(parts, mark)) > 0)
+
+  // Passages are compared to the microsecond, which can part two that have the same ticks.
+  marks.sort_by(mark => (mark.rank, length_of(marked_with(parts, mark), 1_000_000), -mark.line))
+  for mark in marks {
+    if length_of(without(parts, drops)) > available { drops.push(mark) }
+  }
+
+  for mark in drops.reversed() {
+    others = drops.filter(other => other != mark)
+    if length_of(without(parts, others)) <= available { drops = others }
+  }
+
+  drops.sorted_by(mark => (mark.rank, mark.line))
+}
+
 fn model_time(ticks: Int) -> Text {
-  seconds = 18 * 3600 + ticks.floor_div(ticks_a_second)
+  seconds = ticks.floor_div(ticks_a_second).floor_mod(86_400)
   [seconds / 3600, seconds / 60 % 60, seconds % 60].map(part => part.zero_pad(2)).join(":")
 }
 
-fn model_verdict(spare: Int) -> Text {
-  seconds = spare.floor_div(ticks_a_second)
-  amount = seconds.abs().with_noun("second", "seconds")
-  if seconds < 0 {
-    "OVERRUN of {amount}."
-  } else if seconds == 0 {
-    "On time."
-  } else {
-    "Fits, with {amount} to fill."
-  }
+fn model_length(ticks: Int) -> Text {
+  tenths = (20 * ticks + ticks_a_second) / (2 * ticks_a_second)
+  "{tenths / 600}:{(tenths % 600 / 10).zero_pad(2)}.{tenths % 10}"
 }
 
-test "the timing sheet and the prompter copy match a plain model" (blocks: List<Block>, share: u8) {
-  // The time available runs from nothing to a little more than the script needs.
-  lengths = blocks.map(block => block.ticks())
-  available = lengths.sum() * share / 200 / ticks_a_second * ticks_a_second
-  airtimes = model_airtimes(blocks, available)
+fn model_seconds(spare: Int) -> Text {
+  spare.floor_div(ticks_a_second).abs().with_noun("second", "seconds")
+}
 
-  var source = "@presenter ANNA 180\n@presenter BEN 140\n@start 18:00:00\n"
-  var starts = List<Text>(), copy_lines = List<Text>()
-  for at, block in blocks {
-    if at == 0 or block.starts_story {
-      source.add("@story Story\n")
-      latest = model_time(available - airtimes[at..].sum())
-      starts.push("{latest} {model_time(available - lengths[at..].sum())}")
-    }
+fn model_verdict(spare: Int) -> Text {
+  if spare < 0 { return "OVERRUN of {model_seconds(spare)}." }
+  if spare < ticks_a_second { "On time." } else { "Fits, with {model_seconds(spare)} to fill." }
+}
 
-    source.add(block.source(at))
-    if airtimes[at] > 0 { copy_lines.append(block.prompter_lines(at)) }
+// Neighbouring stories share a title, and still have to be told apart.
+fn story_title(at: Int) -> Text { "Story {at / 2}" }
+
+fn model_table(stories: [List<Placed>], drops: [Mark], deadline: Int) -> Text {
+  var rows: List<List<Text>> = [["Story", "Written", "Kept", "Latest start", "If uncut"]]
+  for at, story in stories {
+    kept = without(story, drops)
+    rest = stories[at..].flat_map(parts => parts)
+    rows.push([
+      story_title(at),
+      model_length(length_of(story)),
+      if kept.is_empty() and not story.is_empty() {
+        "dropped"
+      } else {
+        model_length(length_of(kept))
+      },
+      model_time(deadline - length_of(without(rest, drops))),
+      model_time(deadline - length_of(rest)),
+    ])
   }
 
-  source.add("@finish {model_time(available)}")
-  plans = parser.parse(source).segments.map(segment => Plan(segment))
-  sheet = report.write(none, plans)
-  rows = sheet.lines()
-    .filter(line => line.starts_with("Story "))[1..]
-    .map(line => line.words().list()[3..].join(" "))
-  expect rows == starts
-  expect sheet.count("priority") == airtimes.count(ticks => ticks == 0)
-  expect sheet.lines().last() == model_verdict(available - airtimes.sum())
+  unicode.format_table(rows, [:left, :right, :right, :right, :right])
+}
 
-  text = prompter.write(none, plans, :as_written)
-  expect text.lines().filter(line => not line.is_empty() and not line.starts_with("==")).join("\n")
-    == copy_lines.join("\n")
+fn model_drop_line(stories: [List<Placed>], mark: Mark) -> Text {
+  story =
+    stories.find_where(parts => not marked_with(parts, mark).is_empty()) else panic("no story")
+  parts = marked_with(stories[story], mark)
+  var line = "  priority {mark.rank}, line {mark.line}, saves {model_length(length_of(parts))}"
+  line.add(" - {story_title(story)}")
+  if not mark.label.is_empty() { line.add(": {mark.label}") }
+  if parts.find_last_where(placed => placed.part is :clip(_)) is some(clip)
+      and parts[..clip].any(placed => placed.part.is_spoken()) {
+    line.add(" (clip and introduction)")
+  }
+
+  line + "\n"
+}
+
+// A script, and all that should come of it.
+pub type Model {
+  lines: List<Text> = ["@programme News", "@presenter ANNA 180", "@presenter BEN 140"],
+  pub readonly sheet: Text = "News\n",
+  blocks: List<Text> = ["News"],
+  pub readonly overruns: Bool = false,
+
+  // A clip that should be refused is left out of the script, and ends one of these instead.
+  refused: List<List<Text>> = [],
+}
+
+pub fn Model.source(self) -> Text { @lines.join("\n") }
+
+pub fn Model.prompter_copy(self) -> Text { @blocks.join("\n\n") + "\n" }
+
+fn Model.write_story(edit self, title: Str, parts: Story) -> List<Placed> {
+  @lines.push("@story {title}")
+  var story = List<Placed>(), open: Mark? = none
+  for (part, marking) in parts {
+    var lines = copy @lines, mark = copy open
+    if marking is not :as_before and mark.take() is not none { lines.push("@end") }
+    if marking is :optional(rank, has_label) {
+      label = if has_label { "Spare" } else { "" }
+      lines.push("@optional {rank} {label}")
+      mark = Mark { rank, label, line: lines.size }
+    }
+
+    placed = Placed { part, line: lines.size + 1, mark }
+    lines.append(placed.source())
+    if part is :clip(_) and not introduce(edit story, mark) {
+      @refused.push(lines)
+      continue
+    }
+
+    story.push(placed)
+    @lines = lines
+    open = mark
+  }
+
+  if open is not none { @lines.push("@end") }
+  story
+}
+
+// Returns the stretch's fixed time.
+fn Model.add_stretch(edit self, stretch: Stretch, start: Int, ending: Str) -> Int {
+  var stories = List<List<Placed>>()
+  for at, story in stretch.stories { stories.push(@write_story(story_title(at), story)) }
+  parts = stories.flat_map(story => story)
+  available = length_of(parts) * stretch.share / 200 / ticks_a_second * ticks_a_second
+  deadline = start + available
+  drops = model_drops(parts, available)
+  spare = available - length_of(without(parts, drops))
+  if spare < 0 { @overruns = true }
+
+  @sheet.add("\n{model_time(start)} to {model_time(deadline)} ({ending})\n")
+  @sheet.add(model_table(stories, drops, deadline))
+  if not drops.is_empty() {
+    @sheet.add("As written it's {model_seconds(available - length_of(parts))} over. Drop:\n")
+  }
+
+  for mark in drops { @sheet.add(model_drop_line(stories, mark)) }
+  @sheet.add("{model_verdict(spare)}\n")
+
+  for at, story in stories {
+    kept = without(story, drops)
+    if story.is_empty() or not kept.is_empty() { @blocks.push("== {story_title(at)} ==") }
+    @blocks.append(kept.flat_map(placed => placed.prompter_blocks()))
+  }
+
+  @blocks.push("== {model_time(deadline)} {ending} ==")
+  deadline
+}
+
+pub fn Model.new(bulletin: Bulletin) -> Model {
+  var model = Model {}, start: Int = bulletin.start * ticks_a_second
+  model.lines.push("@start {model_time(start)}")
+  for at, stretch in bulletin.stretches {
+    if at == bulletin.stretches.size - 1 {
+      finish = model.add_stretch(stretch, start, "Finish")
+      model.lines.push("@finish {model_time(finish)}")
+    } else {
+      deadline = model.add_stretch(stretch, start, "Break: Adverts")
+      model.lines.push("@break {model_time(deadline)} 0:0{stretch.break_seconds} Adverts")
+      start = deadline + stretch.break_seconds * ticks_a_second
+    }
+  }
+
+  model
+}
+
+test "the timing sheet and the prompter copy match a plain model" (bulletin: Bulletin) {
+  model = Model(bulletin)
+  script = parser.parse(model.source())
+  plans = script.segments.map(segment => Plan(segment))
+  expect report.write(script.title, plans) == model.sheet
+  expect prompter.write(script.title, plans, :as_written) == model.prompter_copy()
+  expect prompter.write(script.title, plans, :in_words)
+    == model.prompter_copy().replace("} 21 [", "} twenty-one [")
+
+  for lines in model.refused {
+    expect parser.parse(lines.join("\n")) fails parser.Mistake {
+      line: lines.size,
+      message: "this clip and its introduction have to be in the same @optional passage",
+    }
+  }
 }
 
 const any_lines = [
