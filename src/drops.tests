@@ -24,5 +24,11 @@ test "among equals, the shorter goes first" {
   expect dropped([(40, 1), (6, 1)], 41) == [6]
 }
 
+test "of two that are alike, the later goes" {
+  var slots = List.filled(3, Slot { length: 5, priority: 1 })
+  propose(edit slots, 10)
+  expect slots.map(slot => slot.is_dropped) == [false, false, true]
+}
+
 expect dropped([(9, 0), (0, 1)], 5) == []
 expect dropped([], 0) == []

@@ -285,7 +285,7 @@ pub fn Model.new(bulletin: Bulletin) -> Model {
   model
 }
 
-test "the timing sheet and the prompter copy match a plain model" (bulletin: Bulletin) {
+fn compare_with_model(bulletin: Bulletin) {
   model = Model(bulletin)
   script = parser.parse(model.source())
   plans = script.segments.map(segment => Plan(segment))
@@ -300,6 +300,26 @@ test "the timing sheet and the prompter copy match a plain model" (bulletin: Bul
       message: "this clip and its introduction have to be in the same @optional passage",
     }
   }
+}
+
+test "the timing sheet and the prompter copy match a plain model" (bulletin: Bulletin) {
+  compare_with_model(bulletin)
+}
+
+fn any_part() -> (Part, Marking) {
+  (
+    each(Part.talk(:anna, 2), :live(:punctuation(:ben)), :clip(3)),
+    each(Marking.required, :optional(1, false), :as_before),
+  )
+}
+
+// Generated stories seldom have a run of clips, or a choice between passages of one priority.
+test "every story of three parts and a clip matches the model" {
+  set_time_limit(120s)
+  last = (Part.clip(2), each(Marking.required, :optional(1, false), :as_before))
+  story: Story = [any_part(), any_part(), any_part(), last]
+  stretch = Stretch { stories: [story], share: each(0, 150), break_seconds: 0 }
+  compare_with_model(Bulletin { start: 0, stretches: [stretch] })
 }
 
 const any_lines = [
