@@ -6,6 +6,8 @@ import ./passage { Priority }
 pub data Slot { length: Length, priority: Priority?, is_dropped: Bool = false }
 
 pub fn Slot.airtime(self) -> Length {
+  claim (@is_dropped and result == 0) or (not @is_dropped and result == @length)
+
   if @is_dropped { 0 } else { @length }
 }
 

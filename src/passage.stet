@@ -14,7 +14,12 @@ pub data Optional { priority: Priority, label: Text, line: Int }
 // if that's empty.
 pub data Passage { heading: Heading, items: List<Item>, optional: Optional? }
 
-pub fn Passage.length(self) -> Length { @items.sum(item => item.length()) }
+pub fn Passage.length(self) -> Length {
+  // The plan's claims rest on this, so they wouldn't notice an item that it left out.
+  claim result == @items.map(item => item.length()).sum()
+
+  @items.sum(item => item.length())
+}
 
 pub fn Passage.has_introduced_clip(self) -> Bool {
   claim result
