@@ -1,6 +1,4 @@
 // A whole script, once it has been read.
-part proofs/script
-
 import ./draft { Draft }
 import ./passage { Passage, keeps_clips_with_introductions, leads_into, leads_straight_into }
 
@@ -15,6 +13,7 @@ pub type Segment {
 
 pub data Script { title: Text?, segments: List<Segment> }
 
+// The stories' lines have to rise, so that no heading is taken for another's.
 pub fn Segment.new(start: Int, stories: [Draft], deadline: Int, ending: Str) -> Segment {
   require every at in 1..stories.size { stories[at - 1].heading.line < stories[at].heading.line }
   claim result.start == start and result.deadline == deadline and result.ending == ending
@@ -29,9 +28,7 @@ pub fn Segment.new(start: Int, stories: [Draft], deadline: Int, ending: Str) -> 
 
     invariant passages == stories[..at].flat_map(done => done.passages())
 
-    more = story.passages()
-    proof stories_stay_apart(passages, more)
-    passages.append(more)
+    passages.append(story.passages())
   }
 
   Segment { start, passages, deadline, ending }

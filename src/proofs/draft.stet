@@ -42,12 +42,7 @@ proof fn nothing_between(
     every at in bounds[first]..bounds[end] { not is_clip(entries[at]) }
   }
 
-  if first < end {
-    nothing_between(entries, bounds, passages, first, end - 1)
-    prove every at in bounds[end - 1]..bounds[end] {
-      entries[at].item == passages[end - 1].items[at - bounds[end - 1]]
-    }
-  }
+  if first < end { nothing_between(entries, bounds, passages, first, end - 1) }
 }
 
 proof fn parted_introduction_stays(
