@@ -142,6 +142,13 @@ test "a run that's refused changes no file" with scenarios {
   })
 }
 
+test "a script that arrives through a pipe isn't replaced by its prompter copy" with scenarios {
+  with_tool(() => {
+    expect run_command("- --prompter news.txt", input: bulletin).exit_code == 2
+    expect read_file("news.txt") == bulletin
+  })
+}
+
 test "whatever fails, the prompter copy is the old one or the new one" with scenarios {
   with_tool(() => check_all_or_nothing("news.txt --prompter old.txt"))
 }
