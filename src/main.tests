@@ -1,5 +1,7 @@
 // These tests run the real main on a simulated machine.
-import server/scenarios { CommandResult, check_all_or_nothing, read_file, run_command }
+import server/scenarios {
+  CommandResult, check_all_or_nothing, read_file, read_file_bytes, run_command, write_file,
+}
 import ./model { Bulletin, Model }
 
 // ANNA takes half a second a word.
@@ -146,6 +148,25 @@ test "a script that arrives through a pipe isn't replaced by its prompter copy" 
   with_tool(() => {
     expect run_command("- --prompter news.txt", input: bulletin).exit_code == 2
     expect read_file("news.txt") == bulletin
+  })
+}
+
+// The file may be the script, another one, or a part of one, and may have needed converting.
+test "no file with markings is replaced, wherever the script comes from" with scenarios {
+  lines = bulletin.lines()
+  marked = lines[each(0, 3, 21)..][..each(1, 3)].join("\r\n")
+  contents = each(
+    concat([marked]),
+    concat(["\u{feff}  ", marked]),
+    concat(["// Zo", [u8(0xeb)], "\n", marked]),                           // Latin-1
+    concat([[u8(0xff), 0xfe], marked.bytes.flat_map(byte => [byte, 0])]),  // UTF-16
+  )
+
+  with_tool(() => {
+    write_file("out.txt", contents)
+    expect run_command("{each("news.txt", "-")} --prompter out.txt", input: bulletin)
+      == CommandResult { exit_code: 2, stderr: "backtime: --prompter would overwrite a script\n" }
+    expect read_file_bytes("out.txt") == contents
   })
 }
 
