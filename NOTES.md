@@ -61,6 +61,7 @@ Scripts and files
 - The prompter copy keeps hints and directions, spaced as they were written. It names the reader of
   every paragraph, has a cue for each clip and picture sequence, and leaves out the heading of a
   story that's wholly dropped.
-- The prompter copy replaces an existing file, but never the script.
+- The prompter copy replaces an existing file, unless a line of that begins with a marker. So it
+  never replaces a script or a part of one, even one that was piped in.
 - `--spell-figures` spells the text on each side of a hint or a direction separately, so put those
   after a whole amount such as "£3 million". The timing is the same either way.

@@ -1,12 +1,12 @@
 // backtime SCRIPT [--prompter FILE [--spell-figures]]
 //
-// Reads a marked news script prints its timing sheet and saves its prompter copy. Only this module
+// Reads a marked news script, prints its timing sheet and saves its prompter copy. Only this module
 // reads or writes.
 import cli
-import file_details
 import io
 import system
 import ./drops { kept_time }
+import ./markers
 import ./parser
 import ./plan { Plan, available_time }
 import ./prompter
@@ -31,23 +31,21 @@ table Exit    | code: u8 {
 
 type Failure { exit: Exit, message: Text }
 
-// The prompter copy has lost its markings and its drops, so it mustn't replace the script.
-fn read_script(options: Options) -> List<u8> {
-  redirected = if options.script.path() is none { io.open_stdin() } else { none }
-  if options.prompter is some(output)
-      and is_the_script(output.path(), options.script.path(), redirected) {
-    fail Failure { exit: :bad_input, message: "--prompter would overwrite the script" }
-  }
-
-  if redirected is some(file) { return file.read_all() }
-  io.reader_or_stdin(options.script.path()).read_all()
+// This goes by what's in the file, since a script that arrives through a pipe has no name.
+fn holds_a_script(path: Path) -> Bool {
+  io.stat(path) is some(stat) and stat.kind is :file and markers.has_any(io.read(path))
 }
 
-fn is_the_script(output: Path, named: Path?, redirected: io.File?) -> Bool {
-  if named is some(path) { return io.is_same_file(path, output) }
-  redirected is some(file)
-    and file_details.metadata(output, true) is some(existing)
-    and file_details.metadata_of(file).is_same_file(existing)
+// The prompter copy has lost its markings and its drops, so it mustn't replace a script.
+fn save_prompter_copy(path: Path, text: Str) {
+  claim before io.save_or_print(_, _) { holds_a_script(path) returned false }
+  claim if succeeds { io.save_or_print returned _ }
+
+  if holds_a_script(path) {
+    fail Failure { exit: :bad_input, message: "--prompter would overwrite a script" }
+  }
+
+  io.save_or_print(path, add => add(text))
 }
 
 fn exit_for(plans: [Plan]) -> Exit {
@@ -80,10 +78,10 @@ fn run(options: Options) -> Exit {
   }
 
   claim if succeeds and options.prompter is not none {
-    prompter.write returned _ and io.save_or_print returned _
+    prompter.write returned _ and save_prompter_copy returned _
   }
 
-  source = read_script(options) catch io.Error(e) {
+  source = io.reader_or_stdin(options.script.path()).read_all() catch e {
     fail Failure { exit: :bad_input, message: e.unquoted() }
   }
 
@@ -98,7 +96,7 @@ fn run(options: Options) -> Exit {
       plans,
       if options.spell_figures { :in_words } else { :as_written },
     )
-    io.save_or_print(output.path(), add => add(text)) catch e {
+    save_prompter_copy(output.path(), text) catch io.Error(e) {
       fail Failure { exit: :lost_output, message: "can't save the prompter copy: {e.unquoted()}" }
     }
   }

@@ -137,7 +137,7 @@ test "the exit code, the sheet and the saved copy match the model's" (generated:
 test "a run that's refused changes no file" with scenarios {
   with_tool(() => {
     expect run_command("news.txt --prompter ./news.txt")
-      == CommandResult { exit_code: 2, stderr: "backtime: --prompter would overwrite the script\n" }
+      == CommandResult { exit_code: 2, stderr: "backtime: --prompter would overwrite a script\n" }
     expect run_command("- --prompter old.txt", input: "@oops").exit_code == 2
     expect run_command("news.txt --prompter none/out.txt").exit_code == 3
     expect read_file("news.txt") == bulletin and read_file("old.txt") == "Yesterday"
@@ -154,7 +154,7 @@ test "a script that arrives through a pipe isn't replaced by its prompter copy" 
 // The file may be the script, another one, or a part of one, and may have needed converting.
 test "no file with markings is replaced, wherever the script comes from" with scenarios {
   lines = bulletin.lines()
-  marked = lines[each(0, 3, 21)..][..each(1, 3)].join("\r\n")
+  marked = lines[each(0, 3, 21)..].first_items(each(1, 3)).join("\r\n")
   contents = each(
     concat([marked]),
     concat(["\u{feff}  ", marked]),

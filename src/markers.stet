@@ -75,11 +75,21 @@ fn parse_arguments(keyword: Keyword, text: Str) -> Marker? {
   }
 }
 
+fn find_keyword(word: Str) -> Keyword? {
+  Keyword.all.first_where(keyword => cut_word(keyword.usage).0 == word)
+}
+
 pub fn parse(line: Str) -> Marker {
   (word, arguments) = cut_word(line)
-  keyword = Keyword.all.first_where(keyword => cut_word(keyword.usage).0 == word)
-    else fail MarkerError { message: "{word} isn't a marker" }
+  keyword = find_keyword(word) else fail MarkerError { message: "{word} isn't a marker" }
   parse_arguments(keyword, arguments) else fail MarkerError { message: "expected {keyword.usage}" }
+}
+
+// Says whether any line of a file begins with a marker. Only its ASCII is read, so that a script is
+// recognized in Latin-1 and UTF-16 too.
+pub fn has_any(file: [u8]) -> Bool {
+  ascii = file.filter(byte => 0 < byte < 128).utf8_lossy()
+  ascii.split('\n').any(line => find_keyword(cut_word(line.trim()).0) is not none)
 }
 
 // What may be a presenter's name at the start of a line, and the line without it.
