@@ -99,6 +99,15 @@ test "pictures with no speech over them are no introduction" {
     == "11: this clip and its introduction have to be in the same @optional passage"
 }
 
+test "a marker that isn't at the start of its line is refused" {
+  lines = each("[ROLL VT] @clip 1:35", "ANNA: Look. @clip 1:35", "@optional 1 @clip 1:35\n@end")
+  expect mistake_in(in_story("ANNA: a\n\n{lines}")) == "7: @clip has to be at the start of a line"
+}
+
+test "a byte-order mark, as where two files were joined, doesn't hide a marker or a name" {
+  expect item_seconds("ANNA: a\n\u{feff}@clip 1:35\n\u{feff}BEN: b c") == [1, 95, 1]
+}
+
 test "a mistake in a story names its line" {
   for (lines, start) in [
     ("Hello", "5: a story's first words need a presenter"),
