@@ -306,6 +306,27 @@ test "the timing sheet and the prompter copy match a plain model" (bulletin: Bul
   compare_with_model(bulletin)
 }
 
+test "what can't be seen at the start of a line changes nothing" (bulletin: Bulletin) {
+  model = Model(bulletin)
+  for unseen in ["\u{feff}", "\u{200b}", " \u{200e}\u{a0}", "\u{2060}\t"] {
+    lines = model.lines.map(line => "{unseen}{line}")
+    expect parser.parse(lines.join("\n")) == parser.parse(model.source())
+  }
+}
+
+test "a marker that has run on from the line above is never lost" (bulletin: Bulletin, pick: Size) {
+  lines = Model(bulletin).lines.filter(line => not line.is_empty())
+  marked = List.filled_by(lines.size - 1, at => at + 1).filter(at => lines[at].starts_with("@"))
+  at = marked[pick % marked.size]
+
+  // The last two end a line in some editors, so a note doesn't reach past them.
+  for gap in [" ", "", " [ROLL VT]", "\n// note\u{2028}", "\n// note\u{2029}"] {
+    expect parser.parse(
+      lines[..at].join("\n") + gap + lines[at..].join("\n")
+    ) fails parser.Mistake { .. }
+  }
+}
+
 fn any_part() -> (Part, Marking) {
   (
     each(Part.talk(:anna, 2), :live(:punctuation(:ben)), :clip(3)),
