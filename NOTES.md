@@ -57,6 +57,8 @@ Scripts and files
 - A line that starts with capitals and a colon has to name a presenter, and so a misspelled name is
   refused. To have "BREAKING: …" read out, put the presenter's name in front of it.
 - Directions before a name don't hide it, even if one of them began on an earlier line.
+- A marker in the middle of a line is refused, unless it's in brackets. Characters that can't be
+  seen, such as a byte-order mark, are ignored at the start of a line and before a name.
 - A script is UTF-8. Only its first mistake is reported, and then nothing is written.
 - The prompter copy keeps hints and directions, spaced as they were written. It names the reader of
   every paragraph, has a cue for each clip and picture sequence, and leaves out the heading of a

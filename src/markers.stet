@@ -39,6 +39,13 @@ fn cut_word(text: Str) -> (Str, Str) {
   (word, unicode.trim(rest))
 }
 
+// Also takes off what can't be seen at the start, such as the byte-order mark of a file that was
+// joined on, since that would hide a marker or a name.
+pub fn trim(text: Str) -> Str {
+  (_, seen) = unicode.split_prefix_where(text, c => c.is_space() or unicode.is_default_ignorable(c))
+  unicode.trim(seen)
+}
+
 pub fn is_in_capitals(text: Str) -> Bool {
   var rest = text
   rest.next_char() is some(first)
@@ -79,8 +86,18 @@ fn find_keyword(word: Str) -> Keyword? {
   Keyword.all.first_where(keyword => cut_word(keyword.usage).0 == word)
 }
 
+// A marker in the middle of some words or a title would be lost, along with its time.
+pub fn check_none_in(text: Str) {
+  for word in unicode.words(text) {
+    if word.find_last('@') is some(at) and find_keyword(word[at..]) is not none {
+      fail MarkerError { message: "{word[at..]} has to be at the start of a line" }
+    }
+  }
+}
+
 pub fn parse(line: Str) -> Marker {
   (word, arguments) = cut_word(line)
+  check_none_in(arguments)
   keyword = find_keyword(word) else fail MarkerError { message: "{word} isn't a marker" }
   parse_arguments(keyword, arguments) else fail MarkerError { message: "expected {keyword.usage}" }
 }
@@ -107,7 +124,7 @@ pub fn split_label(line: Str) -> Label? {
     } else if c == ':' {
       is_clock_time = name.bytes.last() is some('0'..='9') and rest.get(0) is some('0'..='9')
       if is_clock_time { return none }
-      return Label { name: unicode.trim(name), rest: unicode.trim("{asides}{rest}") }
+      return Label { name: trim(name), rest: unicode.trim("{asides}{rest}") }
     } else {
       name.push_char(c)
     }

@@ -44,6 +44,7 @@ fn Parser.add_item(edit self, take item: Item, line: Int) {
 
 fn Parser.read_paragraph(self, text: Str, line: Int) -> Paragraph {
   wording = Wording(text) catch e { fail Mistake { line, message: e.message } }
+  markers.check_none_in(wording.spoken) catch e { fail Mistake { line, message: e.message } }
   if unicode.trim(wording.spoken).is_empty() { return :directions(text) }
   story = @story else fail Mistake { line, message: "this needs a @story above it" }
   speaker = story.speaker
@@ -172,8 +173,8 @@ fn Parser.add_marker(edit self, take marker: Marker) {
 fn Parser.add_line(edit self, bytes: [u8]) {
   @line += 1
   text = bytes.utf8() else fail @mistake("this line isn't UTF-8")
-  line = unicode.trim(text).replace("\t", " ")
-  if line.char_list().any(c => unicode.category(c) is :control) {
+  line = markers.trim(text).replace("\t", " ")
+  if line.char_list().any(c => unicode.category(c) is :control or c is '\u{2028}' | '\u{2029}') {
     fail @mistake("this line has a control character in it")
   }
 
@@ -188,8 +189,7 @@ fn Parser.add_line(edit self, bytes: [u8]) {
 
 pub fn parse(source: [u8]) -> Script {
   var parser = Parser {}
-  text = source.strip_prefix("\u{feff}") else source
-  for line in (text.strip_suffix("\n") else text).split('\n') { parser.add_line(line) }
+  for line in (source.strip_suffix("\n") else source).split('\n') { parser.add_line(line) }
   if parser.stage is not :finished { fail parser.mistake("the script has to end with a @finish") }
   parser.script
 }

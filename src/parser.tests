@@ -104,6 +104,10 @@ test "a marker that isn't at the start of its line is refused" {
   expect mistake_in(in_story("ANNA: a\n\n{lines}")) == "7: @clip has to be at the start of a line"
 }
 
+test "a handle or an address isn't a marker, and nor is anything in brackets" {
+  expect item_seconds("ANNA: Follow @storyful, or news@story.tv [@clip 1:35 was here]") == [8]
+}
+
 test "a byte-order mark, as where two files were joined, doesn't hide a marker or a name" {
   expect item_seconds("ANNA: a\n\u{feff}@clip 1:35\n\u{feff}BEN: b c") == [1, 95, 1]
 }
