@@ -30,6 +30,11 @@ test "a direction that runs over two lines doesn't hide a name, or make one" {
   expect item_seconds("ANNA: a \{say\nit} b: c") == [3]
 }
 
+test "a direction may run over three lines, or from a name to its colon" {
+  expect item_seconds("ANNA: a\nBEN [turning to\ncamera 2]: b c") == [1, 1]
+  expect item_seconds("ANNA: a\n[SUPER\nNAME: Jane Doe\nTITLE: Mayor]\nb") == [2]
+}
+
 test "pictures hold the paragraphs that are read over them" {
   expect item_seconds("@pictures 0:02\nANNA: a b\nBEN: c d\n@end\ne f") == [3, 1]
 }
