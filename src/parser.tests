@@ -35,6 +35,42 @@ test "a direction may run over three lines, or from a name to its colon" {
   expect item_seconds("ANNA: a\n[SUPER\nNAME: Jane Doe\nTITLE: Mayor]\nb") == [2]
 }
 
+table Filling | text: Str {
+  plain       | "wide shot"
+  presenter   | "BEN: wide"
+  caption     | "NAME: Jane"
+  colon       | ":"
+}
+
+type Aside { is_hint: Bool, lines: List<Filling> }
+
+// Each of its asides goes before the name, before the colon or among the words.
+type CopyLine { is_named: Bool, first: Aside?, second: Aside?, third: Aside? }
+
+fn aside_text(aside: Aside?, gap: Str) -> Text {
+  found = aside else return ""
+  inside = "x" + found.lines.map(filling => "{gap}{filling.text}").join("")
+  if found.is_hint { "\{{inside}}" } else { "[{inside}]" }
+}
+
+fn copy_text(lines: [CopyLine], gap: Str) -> Text {
+  "ANNA: a\n"
+    + lines
+      .map(
+        line => aside_text(line.first, gap)
+          + (if line.is_named { "BEN " } else { "b " })
+          + aside_text(line.second, gap)
+          + ": c"
+          + aside_text(line.third, gap)
+          + "'s d\n"
+      )
+      .join("")
+}
+
+test "wrapping a hint or a direction changes nothing, whatever is in it" (lines: List<CopyLine>) {
+  expect passages_of(copy_text(lines, "\n")) == passages_of(copy_text(lines, " "))
+}
+
 test "pictures hold the paragraphs that are read over them" {
   expect item_seconds("@pictures 0:02\nANNA: a b\nBEN: c d\n@end\ne f") == [3, 1]
 }
