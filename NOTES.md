@@ -56,7 +56,9 @@ Words
 Scripts and files
 - A line that starts with capitals and a colon has to name a presenter, and so a misspelled name is
   refused. To have "BREAKING: …" read out, put the presenter's name in front of it.
-- Directions before a name don't hide it, even if one of them began on an earlier line.
+- Directions before a name or its colon don't hide it, even if one of them began on an earlier line.
+- A hint or a direction may run over any number of lines, but not past a blank one or one that
+  begins with @.
 - A marker in the middle of a line is refused, unless it's in brackets. Characters that can't be
   seen, such as a byte-order mark, are ignored at the start of a line and before a name.
 - A script is UTF-8. Only its first mistake is reported, and then nothing is written.

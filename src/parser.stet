@@ -7,7 +7,7 @@ import ./passage { Heading, Optional }
 import ./script { Script, Segment }
 import ./speech { Presenter, Speech }
 import ./story { Item, Paragraph, Pictures }
-import ./wording { Wording, split_continued_aside }
+import ./wording { BracketError, Wording, ends_in_aside, is_only_asides, split_continued_aside }
 
 pub data Mistake { line: Int, message: Text }
 
@@ -28,6 +28,7 @@ type Parser {
   optional: Optional? = none,
   pictures: Open<Pictures>? = none,
   paragraph: Open<Text>? = none,
+  copy_line: Open<Text>? = none,  // A line runs on until its hints and directions are closed.
 }
 
 fn Parser.mistake(self, message: Str) -> Mistake { Mistake { line: @line, message } }
@@ -53,6 +54,10 @@ fn Parser.read_paragraph(self, text: Str, line: Int) -> Paragraph {
 }
 
 fn Parser.end_paragraph(edit self) {
+  if @copy_line is some(unfinished) {
+    fail Mistake { line: unfinished.line, message: BracketError.unclosed.message }
+  }
+
   open = @paragraph.take() else return
   paragraph = @read_paragraph(open.value, open.line)
   if edit @pictures is some(pictures) {
@@ -62,35 +67,58 @@ fn Parser.end_paragraph(edit self) {
   }
 }
 
-fn Parser.add_text(edit self, text: Str) {
-  if edit @paragraph is some(open) {
-    open.value.add(" {text}")
+// Adds a line to the text that's open, or else opens one.
+fn add_text(edit open: Open<Text>?, text: Str, line: Int) {
+  if edit open is some(earlier) {
+    earlier.value.add(" {text}")
   } else if not text.is_empty() {
-    @paragraph = Open { line: @line, value: copy text }
+    open = Open { line, value: copy text }
   }
 }
 
 // A misspelled name is refused, or its words would be timed at the last speaker's pace.
-fn Parser.find_presenter(self, name: Str) -> Presenter? {
+fn Parser.find_presenter(self, name: Str, line: Int) -> Presenter? {
   if @presenters.get(name) is some(presenter) { return presenter }
   capitals = unicode.upper(unicode.trim(name.cut('(').0))
-  if @presenters.has(capitals) { fail @mistake("write this presenter's name as {capitals}:") }
+  if @presenters.has(capitals) {
+    fail Mistake { line, message: "write this presenter's name as {capitals}:" }
+  }
+
   if markers.is_in_capitals(name) {
-    fail @mistake("{name} has no @presenter line. If it's to be read, put the reader's name first")
+    fail Mistake {
+      line,
+      message: "{name} has no @presenter line. If it's to be read, put the reader's name first",
+    }
   }
 
   none
 }
 
-fn Parser.add_copy(edit self, line: Str) {
-  (continued, rest) = split_continued_aside(line)
-  label = markers.split_label(rest) else return @add_text(line)
-  presenter = @find_presenter(label.name) else return @add_text(line)
-  if not continued.is_empty() { @add_text(continued) }
+fn Parser.end_copy_line(edit self) {
+  Open { line, value: text } = @copy_line.take() else return
+  label = markers.split_label(text) else return add_text(edit @paragraph, text, line)
+  presenter = @find_presenter(label.name, line) else return add_text(edit @paragraph, text, line)
   @end_paragraph()
-  edit story = @story else fail @mistake("this needs a @story above it")
+  edit story = @story else fail Mistake { line, message: "this needs a @story above it" }
   story.speaker = presenter
-  @add_text(label.rest)
+  add_text(edit @paragraph, label.rest, line)
+}
+
+fn Parser.add_copy(edit self, line: Str) {
+  // In "…the words [and their" and "direction] BEN: …", the name starts a line of its own.
+  (continued, rest) = split_continued_aside(line)
+  if @copy_line is some(earlier)
+      and not continued.is_empty()
+      and markers.split_label(rest) is some(label)
+      and @find_presenter(label.name, @line) is not none
+      and not is_only_asides("{earlier.value} {continued}") {
+    @add_copy(continued)
+    return @add_copy(rest)
+  }
+
+  is_unfinished = ends_in_aside(line, starts_in_aside: @copy_line is not none)
+  add_text(edit @copy_line, line, @line)
+  if not is_unfinished { @end_copy_line() }
 }
 
 fn Parser.end_story(edit self) {

@@ -96,6 +96,16 @@ pub fn split_continued_aside(line: Str) -> (Str, Str) {
   ("", line)
 }
 
+pub fn ends_in_aside(line: Str, starts_in_aside: Bool) -> Bool {
+  last = line.bytes.last_where(byte => brackets.has(byte)) else return starts_in_aside
+  last is '[' | '{'
+}
+
+pub fn is_only_asides(text: Str) -> Bool {
+  wording = Wording(text) catch _ { return false }
+  unicode.trim(wording.spoken).is_empty()
+}
+
 // Returns where the aside that begins at `start` ends.
 fn end_of_aside(text: Str, start: Size) -> Size {
   if text[start] is ']' | '}' { fail BracketError.unopened }

@@ -2,12 +2,13 @@
 # Runs the built program on scripts that are thousands of times longer than a real bulletin.
 set -eu
 
-# Takes an opening, some lines to repeat 100,000 times, the exit code and the sheet's last line.
+# Takes an opening, some lines to repeat 100,000 times, the exit code, the sheet's last line
+# and any closing.
 check() {
-  awk -v opening="$1" -v lines="$2" 'BEGIN {
+  awk -v opening="$1" -v lines="$2" -v closing="${5-}" 'BEGIN {
     print "@presenter A 60\n@start 18:00:00\n" opening
     for (n = 0; n < 100000; n++) print lines
-    print "@finish 18:30:00"
+    print closing "\n@finish 18:30:00"
   }' > script
   start=$(date +%s)
   code=0
@@ -20,4 +21,5 @@ check() {
 check '' '@story S\nA: 21 {hint}' 1 'OVERRUN of 198,200 seconds.'
 check '@story S\nA: Look' '@clip 0:01' 1 'OVERRUN of 98,201 seconds.'
 check '@story S\nA:' 'one [long] paragraph' 1 'OVERRUN of 198,200 seconds.'
+check '@story S\nA: [x' 'B: one\nlong] paragraph [x' 1 'OVERRUN of 98,200 seconds.' ']'
 check '@story S' 'A: Look\n@optional 1\n@clip 0:09\n@end' 0 'On time.'
