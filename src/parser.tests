@@ -132,6 +132,10 @@ test "a row of signs is no introduction, but a figure is one" {
   expect outline("ANNA: a b\n\n{each("21", "½", "é ñ")}\n{clip}") == [(0, 2), (1, 12)]
 }
 
+test "a row of signs that divides the page takes no time" {
+  expect outline("ANNA: a b{each("\n", "\n\n")}{"=".repeat(60)}") == [(0, 2)]
+}
+
 test "pictures with no speech over them are no introduction" {
   pictures = "@pictures 0:05\n{each("", "[MIX TO MAP]")}\n@end"
   expect outline("ANNA: a\n{pictures}\n@optional 1\n@clip 0:10\n@end") == [(1, 16)]
