@@ -25,6 +25,7 @@ pub fn Speech.new(take presenter: Presenter, take wording: Wording) -> Speech {
   claim result.presenter == presenter and result.pieces == wording.pieces
   claim result.length == reading_time(figures.count_words(wording.spoken), presenter.pace)
   claim result.has_words == figures.has_words(wording.spoken)
+  claim result.has_words or result.length == 0
 
   length = reading_time(figures.count_words(wording.spoken), presenter.pace)
   has_words = figures.has_words(wording.spoken)

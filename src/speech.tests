@@ -31,5 +31,14 @@ test "a hint or a direction between any two words adds nothing" {
   expect seconds_to_read(marked) == seconds_to_read(words.join(" "))
 }
 
+test "a divider of any shape adds nothing, wherever it is" (choices: List<u8>) {
+  shapes = ["=", "+", "-=", "= ", "--+", "*", "_", "#", "~"]
+  divider = "==+" + choices.map(choice => shapes[Int(choice) % shapes.size]).join("")
+  words = ["M&S", "says", "1 + 1 = 2", "in", "C++ code"]
+  for at in 0..=words.size {
+    expect seconds_to_read("{words[..at].join(" ")} {divider} {words[at..].join(" ")}") == 14
+  }
+}
+
 expect reading_time(3, 180) == clock.second
 expect reading_time(1, 180) == 333_333
