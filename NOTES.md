@@ -43,8 +43,10 @@ Drops
 
 Words
 - A word is a run of letters, with any apostrophes, so "twenty-five" and "U.S." are two words each.
-  So is "per cent". Each of & + = @ and any currency sign is one, even in a row such as `===`.
-  Abbreviations aren't expanded.
+  So is "per cent". Each of & + = @ and any currency sign is one. Abbreviations aren't
+  expanded.
+- Three or more of + and = with no word between them are a divider, and take no time. Nor does a
+  paragraph with no letter or figure.
 - An 's, 'd, 'll or 've straight after a hint or a direction belongs to the word before, as in
   `Nguyen {nwen}'s`. Any other space beside a hint or a direction counts as it's written.
 - Four digits from 1100 to 2099 with no comma are a year, unless they're money or a measure.

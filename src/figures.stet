@@ -265,9 +265,7 @@ fn continues_word(c: Char) -> Bool {
   c is '\'' | '’' or unicode.category(c) is :nonspacing_mark | :spacing_mark | :format
 }
 
-fn is_said_as_a_word(c: Char) -> Bool {
-  c is '&' | '+' | '=' | '@' or unicode.category(c) is :currency_symbol
-}
+fn is_said_as_a_word(c: Char) -> Bool { c is '&' | '@' or unicode.category(c) is :currency_symbol }
 
 // Says whether there's a letter or a figure. Signs alone, such as a row of =, only divide the page.
 pub fn has_words(text: Str) -> Bool {
@@ -275,19 +273,28 @@ pub fn has_words(text: Str) -> Bool {
     or fractions.any(((symbol, _)) => text.contains(symbol))
 }
 
+// + and = are said too, unless there are more than two between words, which makes a divider.
+fn count_said_signs(row: Size) -> Size {
+  if row <= 2 { row } else { 0 }
+}
+
 // Counts the words that are said. A hyphen separates words, so "25", "twenty-five" and
 // "twenty five" all take the same time.
 pub fn count_words(text: Str) -> Size {
-  var count = 0, is_in_word = false
+  claim has_words(text) or result == 0
+
+  if not has_words(text) { return 0 }
+  var count = 0, row = 0, is_in_word = false
   for c in spell(text).chars {
     if unicode.is_letter(c) {
-      if not is_in_word { count += 1 }
+      if not is_in_word { count += count_said_signs(row) + 1 }
+      row = 0
       is_in_word = true
     } else if not continues_word(c) {
-      if is_said_as_a_word(c) { count += 1 }
+      if c is '+' | '=' { row += 1 } else if is_said_as_a_word(c) { count += 1 }
       is_in_word = false
     }
   }
 
-  count
+  count + count_said_signs(row)
 }

@@ -128,7 +128,7 @@ test "a paragraph with no words is no introduction, and hides none" {
 
 test "a row of signs is no introduction, but a figure is one" {
   clip = "@optional 1\n@clip 0:10\n@end"
-  expect outline("ANNA: a b\n\n{each("===", "+++")}\n{clip}") == [(1, 15)]
+  expect outline("ANNA: a b\n\n{each("===", "+++")}\n{clip}") == [(1, 12)]
   expect outline("ANNA: a b\n\n{each("21", "½", "é ñ")}\n{clip}") == [(0, 2), (1, 12)]
 }
 
