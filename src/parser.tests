@@ -71,6 +71,11 @@ test "wrapping a hint or a direction changes nothing, whatever is in it" (lines:
   expect passages_of(copy_text(lines, "\n")) == passages_of(copy_text(lines, " "))
 }
 
+test "a hint adds no word to a hyphenated name, or after a no-break space" {
+  expect item_seconds("ANNA: Sukhoi \{soo-KHOY}-35") == [3]
+  expect item_seconds("ANNA: Nguyen\u{a0}\{nwen}'s") == [1]
+}
+
 test "pictures hold the paragraphs that are read over them" {
   expect item_seconds("@pictures 0:02\nANNA: a b\nBEN: c d\n@end\ne f") == [3, 1]
 }
