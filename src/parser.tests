@@ -76,6 +76,14 @@ test "a hint adds no word to a hyphenated name, or after a no-break space" {
   expect item_seconds("ANNA: Nguyen\u{a0}\{nwen}'s") == [1]
 }
 
+test "a hint after a word adds nothing, however it's spaced and whatever is joined on" {
+  word = each("Sukhoi", "10", "£5", "1990", "U.S.")
+  hint = each("", " ", "  ", "\u{a0}", "\t", "\n") + "\{say 99}"
+  for joined in ["-35", "–15%", "-£10m", "-year-old", "'s", "’ll", "%", ", 5", " -5", ""] {
+    expect item_seconds("ANNA: {word}{hint}{joined}") == item_seconds("ANNA: {word}{joined}")
+  }
+}
+
 test "pictures hold the paragraphs that are read over them" {
   expect item_seconds("@pictures 0:02\nANNA: a b\nBEN: c d\n@end\ne f") == [3, 1]
 }
