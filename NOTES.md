@@ -48,7 +48,8 @@ Words
 - Three or more of + and = with no word between them are a divider, and take no time. Nor does a
   paragraph with no letter or figure.
 - An 's, 'd, 'll or 've straight after a hint or a direction belongs to the word before, as in
-  `Nguyen {nwen}'s`. Any other space beside a hint or a direction counts as it's written.
+  `Nguyen {nwen}'s`. So does a dash straight after a hint, as in `Sukhoi {soo-KHOY}-35`. Any other
+  space beside a hint or a direction counts as it's written.
 - Four digits from 1100 to 2099 with no comma are a year, unless they're money or a measure.
 - A figure with a leading zero, or with more than fifteen digits, is read a digit at a time.
 - A dash between figures is "to", and one before a figure and after a space is "minus".
@@ -64,6 +65,7 @@ Scripts and files
 - A marker in the middle of a line is refused, unless it's in brackets. Characters that can't be
   seen, such as a byte-order mark, are ignored at the start of a line and before a name.
 - A script is UTF-8. Only its first mistake is reported, and then nothing is written.
+- A tab or a no-break space is read, and printed, as a space.
 - The prompter copy keeps hints and directions, spaced as they were written. It names the reader of
   every paragraph, has a cue for each clip and picture sequence, and leaves out the heading of a
   story that's wholly dropped.

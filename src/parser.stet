@@ -201,7 +201,7 @@ fn Parser.add_marker(edit self, take marker: Marker) {
 fn Parser.add_line(edit self, bytes: [u8]) {
   @line += 1
   text = bytes.utf8() else fail @mistake("this line isn't UTF-8")
-  line = markers.trim(text).replace("\t", " ")
+  line = markers.trim(text).replace("\t", " ").replace("\u{a0}", " ")
   if line.char_list().any(c => unicode.category(c) is :control or c is '\u{2028}' | '\u{2029}') {
     fail @mistake("this line has a control character in it")
   }

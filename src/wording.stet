@@ -39,6 +39,11 @@ fn starts_with_ending(text: [u8]) -> Bool {
   })
 }
 
+// A hint follows its word, so the dash in "Sukhoi {soo-KHOY}-35" is that word's, and not a minus.
+fn joins_word_before(text: [u8], follows_hint: Bool) -> Bool {
+  starts_with_ending(text) or (follows_hint and (text.starts_with("-") or text.starts_with("–")))
+}
+
 pub spec fn has_no_brackets(text: [u8]) -> Bool {
   every byte in text { not brackets.has(byte) }
 }
@@ -53,15 +58,16 @@ pub spec fn is_aside(text: [u8]) -> Bool {
 pub spec fn closed_up(before: [u8], is_hint: Bool, after: [u8]) -> [u8] {
   claim result.filter(byte => byte != ' ') == (before + after).filter(byte => byte != ' ')
 
-  // Unless an ending follows, a hint changes nothing, and nor does a direction beside a space.
+  // Unless a word goes on after it, a hint changes nothing, and nor does a direction beside a
+  // space.
   claim if after.is_empty() or after[0] == ' ' { result == before + after }
-  claim if not starts_with_ending(after.first_items(lookahead))
+  claim if not joins_word_before(after.first_items(lookahead), is_hint)
       and (is_hint or before.is_empty() or before.last() == ' ') {
     result == before + after
   }
 
   next = after.first_items(lookahead)
-  if starts_with_ending(next) { return before.trim_end_chars(blanks) + after }
+  if joins_word_before(next, is_hint) { return before.trim_end_chars(blanks) + after }
   if not is_hint and starts_a_word(next) and before.size > 0 and before[before.size - 1] != ' ' {
     return before + [' '] + after
   }
@@ -139,7 +145,7 @@ pub fn Wording.new(paragraph: Str) -> Wording {
 
     // There's one word in "Nguyen {nwen}'s", and there are two in "over[CAM 2]now".
     next = rest.bytes.first_items(lookahead)
-    if starts_with_ending(next) {
+    if joins_word_before(next, is_hint) {
       spoken.truncate(spoken.trim_end_chars(blanks).size)
     } else if not is_hint
         and starts_a_word(next)
