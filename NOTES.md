@@ -71,5 +71,5 @@ Scripts and files
   story that's wholly dropped.
 - The prompter copy replaces an existing file, unless a line of that begins with a marker. So it
   never replaces a script or a part of one, even one that was piped in.
-- `--spell-figures` spells the text on each side of a hint or a direction separately, so put those
-  after a whole amount such as "£3 million". The timing is the same either way.
+- `--spell-figures` writes the words that were timed. A hint or a direction inside an amount comes
+  after it, so `£3 [GFX] million` is "three million pounds [GFX]".

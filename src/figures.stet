@@ -240,24 +240,42 @@ fn read_figure(text: Str, context: Context) -> Reading? {
   Reading { words: "{dash} {reading.words}", rest: reading.rest }
 }
 
-// Returns the text with each figure replaced by the words that a presenter would say.
-pub fn spell(text: Str) -> Text {
-  var spelled = "", rest = text, context = Context.space, follows_letter = false
+// Where a figure is in a text, and its words, with any spaces that part them from their neighbours.
+pub data Figure { start: Int, end: Int, words: Text }
+
+pub fn find_all(text: Str) -> List<Figure> {
+  var found = List<Figure>(), rest = text, context = Context.space, follows_letter = false
   loop {
     if read_figure(rest, context) is some(reading) {
-      if follows_letter and not reading.words.starts_with(" ") { spelled.push(' ') }
-      spelled.add(reading.words)
+      before = if follows_letter and not reading.words.starts_with(" ") { " " } else { "" }
+      after = if starts_with_letter(reading.rest) { " " } else { "" }
+      found.push(Figure {
+        start: text.size - rest.size,
+        end: text.size - reading.rest.size,
+        words: "{before}{reading.words}{after}",
+      })
+
       rest = reading.rest
-      if starts_with_letter(rest) { spelled.push(' ') }
       context = :figure
       follows_letter = true
     } else {
-      next = rest.next_char() else return spelled
-      spelled.push_char(next)
+      next = rest.next_char() else return found
       context = if next.is_space() or next is '(' | '"' | '“' { :space } else { :other }
       follows_letter = unicode.is_letter(next)
     }
   }
+}
+
+// Returns the text with each figure replaced by the words that a presenter would say.
+pub fn spell(text: Str) -> Text {
+  var spelled = "", done = 0
+  for figure in find_all(text) {
+    spelled.add(text[done..figure.start])
+    spelled.add(figure.words)
+    done = figure.end
+  }
+
+  spelled + text[done..]
 }
 
 // An apostrophe, an accent or a soft hyphen doesn't end a word.

@@ -4,7 +4,7 @@ import ./figures
 import ./passage { Passage }
 import ./plan { Plan }
 import ./story { Item, Paragraph }
-import ./wording { Piece, written }
+import ./wording { Wording, written }
 
 pub type Figures = as_written | in_words
 
@@ -92,21 +92,49 @@ fn segment_blocks(plan: Plan) -> List<Block> {
   blocks
 }
 
-fn piece_text(piece: Piece, style: Figures) -> Text {
-  if style is :in_words and piece is :words(text) { figures.spell(text) } else { piece.text() }
+// The figures are found in the text that's timed, which differs from the words as they're written
+// only in its spaces. An aside that's inside a figure comes out after it.
+fn with_figures_spelled(wording: Wording) -> Text {
+  found = figures.find_all(wording.spoken)
+  var text = "", at = 0, next = 0, figure_end = 0
+  for piece in wording.pieces {
+    :words(words) = piece else {
+      if at < figure_end and not text.ends_with(" ") { text.push(' ') }
+      text.add(piece.text())
+      continue
+    }
+
+    for c in words.chars {
+      if c != ' ' { at = wording.spoken.bytes.skip(at, " ") }
+      if c != ' ' and found.get(next) is some(figure) and figure.start == at {
+        text.add(figure.words)
+        figure_end = figure.end
+        next += 1
+      }
+
+      if at >= figure_end { text.push_char(c) }
+      if c != ' ' { at += c.utf8_size() }
+    }
+  }
+
+  text
 }
 
 // Every paragraph names its reader, since the one that first did may have been dropped.
 fn paragraph_text(paragraph: Paragraph, style: Figures) -> Text {
   claim if paragraph is :directions(text) { result == text }
   claim if paragraph is :speech(speech) and style is :as_written {
-    result == speech.presenter.name.bytes + ": " + written(speech.pieces)
+    result == speech.presenter.name.bytes + ": " + written(speech.wording.pieces)
   }
 
   match paragraph {
     :speech(speech) => {
       var text = "{speech.presenter.name}: "
-      for piece in speech.pieces { text.add(piece_text(piece, style)) }
+      match style {
+        :as_written => for piece in speech.wording.pieces { text.add(piece.text()) }
+        :in_words => text.add(with_figures_spelled(speech.wording))
+      }
+
       text
     }
     :directions(text) => text

@@ -1,6 +1,6 @@
 import unicode
 import ./speech { Presenter, Speech }
-import ./wording { Wording }
+import ./wording { Piece, Wording }
 
 fn spelled_copy(paragraph: Str) -> Text {
   speech = Speech(Presenter { name: "A", pace: 60 }, Wording(paragraph))

@@ -1,7 +1,7 @@
 // A paragraph of a presenter's words, and how long it takes to read.
 import ./clock { Length }
 import ./figures
-import ./wording { Piece, Wording, closed_up, first_aside_comes_out, has_no_brackets, is_aside }
+import ./wording { Wording, closed_up, first_aside_comes_out, has_no_brackets, is_aside }
 
 pub type Pace = Int where it >= 1  // words a minute
 
@@ -9,7 +9,7 @@ pub data Presenter { name: Text, pace: Pace }
 
 pub type Speech {
   pub readonly presenter: Presenter,
-  pub readonly pieces: List<Piece>,
+  pub readonly wording: Wording,
   pub readonly length: Length,
   pub readonly has_words: Bool,  // This is false for a paragraph such as "[ROLL VT]." or "---".
 }
@@ -22,14 +22,14 @@ fn reading_time(words: Size, pace: Pace) -> Length {
 }
 
 pub fn Speech.new(take presenter: Presenter, take wording: Wording) -> Speech {
-  claim result.presenter == presenter and result.pieces == wording.pieces
+  claim result.presenter == presenter and result.wording == wording
   claim result.length == reading_time(figures.count_words(wording.spoken), presenter.pace)
   claim result.has_words == figures.has_words(wording.spoken)
   claim result.has_words or result.length == 0
 
   length = reading_time(figures.count_words(wording.spoken), presenter.pace)
   has_words = figures.has_words(wording.spoken)
-  Speech { presenter, pieces: wording.pieces, length, has_words }
+  Speech { presenter, wording, length, has_words }
 }
 
 // Taking out a paragraph's first aside doesn't change its time, and so nor does taking out them
