@@ -50,6 +50,20 @@ test "clock times" {
   expect spell("50:50") == "fifty:fifty"
 }
 
+test "letters after a figure are only its ending where they can be" {
+  expect spell("He was 20st") == "He was twenty st"
+  expect spell("in 9.58s") == "in nine point five eight s"
+  expect spell("20°Celsius") == "twenty degrees Celsius"
+}
+
+test "a figure may go on after a dash or a space" {
+  expect spell("a £3-million deal") == "a three million pounds deal"
+  expect spell("6.30-7.30pm") == "six thirty to seven thirty pm"
+  expect spell("£1.50-2.50") == "one pound fifty to two pounds fifty"
+  expect spell("2 ½ hours") == "two and a half hours"
+  expect spell("In 1984 ½ left") == "In nineteen eighty-four a half left"
+}
+
 expect spell("2½% or ¾") == "two and a half per cent or three quarters"
 expect spell("M25 and A1M") == "M twenty-five and A one M"
 
