@@ -64,6 +64,37 @@ test "a figure may go on after a dash or a space" {
   expect spell("In 1984 ½ left") == "In nineteen eighty-four a half left"
 }
 
+type Small = Int where 1 <= it <= 999
+
+test "only a number's own ending makes it an ordinal, and a decimal has no plural" (number: Small) {
+  own = match if number % 100 is 11..=13 { 0 } else { number % 10 } {
+    1 => "st"
+    2 => "nd"
+    3 => "rd"
+    else => "th"
+  }
+
+  for ending in ["st", "nd", "rd", "th"] {
+    expect (spell("{number}{ending}") == spell("{number} {ending}")) == (ending != own)
+  }
+
+  expect spell("0.{number}s") == spell("0.{number} s")
+}
+
+test "the ways to write one figure are all read alike" (first: Small, second: Small) {
+  (early, late) = ("{first % 12 + 1}.{first % 50 + 10}", "{second % 12 + 1}.{second % 50 + 10}")
+  for (short, full) in [
+    ("{early}-{late}pm", "{early.replace(".", ":")} to {late}pm"),
+    ("{early}–11 p.m.", "{early.replace(".", ":")} to 11 p.m."),
+    ("£{early}-{late}", "£{early} to £{late}"),
+    ("€{first}-billion", "€{first}bn"),
+    ("{first} ¾%", "{first}¾%"),
+    ("{first}°Fahrenheit", "{first}°F"),
+  ] {
+    expect spell(short) == spell(full)
+  }
+}
+
 expect spell("2½% or ¾") == "two and a half per cent or three quarters"
 expect spell("M25 and A1M") == "M twenty-five and A one M"
 
