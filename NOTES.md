@@ -55,6 +55,7 @@ Words
 - A dash between figures is "to", and one before a figure and after a space is "minus".
 - Ordinals, decades, decimals, percentages, degrees, clock times, ½ ⅓ ⅔ ¼ ¾, and sums in £, $ or €
   (with k, m, bn or tn) are expanded as they're said. 1/2 is just "one" and "two".
+- 6.30 is a decimal unless am or pm follows it, or follows the other end of its dash.
 
 Scripts and files
 - A line that starts with capitals and a colon has to name a presenter, and so a misspelled name is

@@ -22,6 +22,8 @@ fn skip_spaces(text: Str) -> Str { unicode.split_prefix_where(text, c => c.is_sp
 
 // Strips a suffix such as the "st" of "1st", unless it's only the start of a longer word.
 fn strip_word(text: Str, word: Str) -> Str? {
+  from text
+
   start = try text.slice(0, word.size)
   rest = text[word.size..]
   if start.equals_no_case_ascii(word) and not starts_with_letter(rest) { rest } else { none }
@@ -84,6 +86,7 @@ fn read_measure(amount: Str, text: Str) -> Reading? {
 
   for (symbol, name) in units {
     if skip_spaces(text).strip_prefix(symbol) is some(rest) {
+      if symbol is "°C" | "°F" and starts_with_letter(rest) { continue }  // It's "°Celsius".
       return Reading { words: "{amount} {name}", rest }
     }
   }
@@ -91,17 +94,15 @@ fn read_measure(amount: Str, text: Str) -> Reading? {
   none
 }
 
+// The suffix has to be the number's own, since 20st is a weight.
 fn read_ordinal(number: Number) -> Reading? {
-  for suffix in ["st", "nd", "rd", "th"] {
-    if strip_word(number.rest, suffix) is some(rest) {
-      return Reading { words: numerals.ordinal(number.as_quantity()), rest }
-    }
-  }
-
-  none
+  words = numerals.ordinal(number.as_quantity())
+  rest = try strip_word(number.rest, words.last_bytes(2))
+  Reading { words, rest }
 }
 
 fn read_plural(number: Number) -> Reading? {
+  if not number.decimals.is_empty() { return none }  // 9.58s is a time.
   rest = try strip_word(number.rest, "s")
   Reading { words: numerals.plural(number.as_year_or_quantity()), rest }
 }
@@ -124,9 +125,9 @@ table Magnitude | abbreviation: Str {
 }
 
 fn read_magnitude(text: Str) -> Reading? {
+  parted = text.strip_prefix("-") else skip_spaces(text)
   for magnitude in Magnitude.all {
-    after =
-      strip_word(text, magnitude.abbreviation) else strip_word(skip_spaces(text), magnitude.name)
+    after = strip_word(text, magnitude.abbreviation) else strip_word(parted, magnitude.name)
     if after is some(rest) { return Reading { words: magnitude.name, rest } }
   }
 
@@ -158,7 +159,11 @@ fn read_money(text: Str) -> Reading? {
   if strip_dash(rest) is some(after) and scan_number(after) is some(upper) {
     amount.add(" to {upper.as_quantity()}")
     rest = upper.rest
-    price = none
+    price = if price is some(low) and currency.price(upper) is some(high) {
+      "{low} to {high}"
+    } else {
+      none
+    }
   }
 
   if read_magnitude(rest) is some(magnitude) {
@@ -172,6 +177,15 @@ fn starts_with_am_or_pm(text: Str) -> Bool {
   ["am", "pm", "a.m", "p.m"].any(word => strip_word(skip_spaces(text), word) is not none)
 }
 
+// The two ends of 6.30-7.30pm share their pm.
+fn is_before_am_or_pm(text: Str) -> Bool {
+  if strip_dash(text) is some(after) and scan_number(after) is some(end) {
+    return starts_with_am_or_pm(end.rest)
+  }
+
+  starts_with_am_or_pm(text)
+}
+
 // Reads 18:05, or 6.30pm. Without its am or pm, 6.30 is a decimal.
 fn read_clock_time(text: Str) -> Reading? {
   size = count_digits(text)
@@ -181,7 +195,7 @@ fn read_clock_time(text: Str) -> Reading? {
   hours = try text[..size].parse_digits(10)
   minutes = try after[..2].parse_digits(10)
   rest = after[2..]
-  has_am_or_pm = starts_with_am_or_pm(rest)
+  has_am_or_pm = is_before_am_or_pm(rest)
   if hours > 23 or minutes > 59 or (text[size] == '.' and not has_am_or_pm) { return none }
 
   hour = numerals.cardinal(hours)
@@ -204,8 +218,10 @@ fn read_fraction(text: Str) -> Reading? {
   read_measure(words, rest) else Reading { words, rest }
 }
 
+// A space may come before the fraction, but not after what could be a year.
 fn read_mixed_number(number: Number) -> Reading? {
-  fraction = try read_fraction(number.rest)
+  fraction =
+    try read_fraction(if number.whole.size < 4 { skip_spaces(number.rest) } else { number.rest })
   Reading { words: "{number.as_quantity()} and {fraction.words}", rest: fraction.rest }
 }
 
