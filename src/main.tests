@@ -158,6 +158,7 @@ test "no file with markings is replaced, wherever the script comes from" with sc
   contents = each(
     concat([marked]),
     concat(["\u{feff}  ", marked]),
+    concat([marked.replace(" ", "\u{a0}")]),
     concat(["// Zo", [u8(0xeb)], "\n", marked]),                           // Latin-1
     concat([[u8(0xff), 0xfe], marked.bytes.flat_map(byte => [byte, 0])]),  // UTF-16
   )

@@ -102,11 +102,12 @@ pub fn parse(line: Str) -> Marker {
   parse_arguments(keyword, arguments) else fail MarkerError { message: "expected {keyword.usage}" }
 }
 
-// Says whether any line of a file begins with a marker. Only its ASCII is read, so that a script is
-// recognized in Latin-1 and UTF-16 too.
+// Says whether any line of a file begins with a marker. All but ASCII is read as spaces, so that a
+// script is recognized in Latin-1 and UTF-16 too.
 pub fn has_any(file: [u8]) -> Bool {
-  ascii = file.filter(byte => 0 < byte < 128).utf8_lossy()
-  ascii.split('\n').any(line => find_keyword(cut_word(line.trim()).0) is not none)
+  ascii =
+    file.filter(byte => byte != 0).map(byte => if byte < 128 { byte } else { u8(' ') }).utf8_lossy()
+  ascii.split('\n').any(line => find_keyword(cut_word(trim(line)).0) is not none)
 }
 
 // What may be a presenter's name at the start of a line, and the line without it.
