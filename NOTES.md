@@ -11,6 +11,16 @@ owner is most likely to want to change.
   stay, or that's in another passage, is refused.
 - **Is `over[CAM 2]now` one word or two?** Two. A direction with a letter or a digit straight after
   it stands for a space, so one in the middle of a word or a figure splits it. A hint never does.
+- **Should words that refer back to a dropped clip go with it?** They don't. "That was her report"
+  stays unless it's inside the `@optional`, and so do the earlier paragraphs of a long introduction.
+- **Should a name or a note count in the middle of a line?** Neither does. In
+  `Thanks. [CAM 2] BEN: Hello // check`, all four words are timed as the first reader's. So are
+  `Benn:`, which isn't in capitals, and `BEN` with no colon. Refusing those would refuse some prose.
+- **Should a paragraph of punctuation need a presenter?** It does, so `---` is refused above a
+  story's first name, and is "ANNA: ---" on the prompter below it. It takes no time.
+- **How many ways of writing a figure should it know?** Those under "Words" below. Others, such as
+  `$5 bn`, `£2½m`, `£1000s`, `1 000` and a score of `2-1`, may be timed a few words out, and
+  `--spell-figures` words them badly. The alternative is to leave them as they're written.
 - **Which way do priorities run?** Priority 1 is the first to go.
 - **Does a low priority go even when that doesn't help?** No. If a later priority has to go anyway,
   and that leaves room for an earlier one, the earlier one stays.
@@ -60,12 +70,15 @@ Words
 Scripts and files
 - A line that starts with capitals and a colon has to name a presenter, and so a misspelled name is
   refused. To have "BREAKING: …" read out, put the presenter's name in front of it.
+- A colon between two digits is a time's, so a name that ends in a digit needs a space after its
+  colon if a figure follows.
 - Directions before a name or its colon don't hide it, even if one of them began on an earlier line.
 - A hint or a direction may run over any number of lines, but not past a blank one or one that
   begins with @.
 - A marker in the middle of a line is refused, unless it's in brackets. Characters that can't be
   seen, such as a byte-order mark, are ignored at the start of a line and before a name.
-- A script is UTF-8. Only its first mistake is reported, and then nothing is written.
+- A script is UTF-8. Only its first mistake is reported, and then nothing is written. A stray
+  bracket or marker may be reported at an earlier line of its paragraph.
 - A tab or a no-break space is read, and printed, as a space.
 - The prompter copy keeps hints and directions, spaced as they were written. It names the reader of
   every paragraph, has a cue for each clip and picture sequence, and leaves out the heading of a
