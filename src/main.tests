@@ -134,6 +134,35 @@ test "the exit code, the sheet and the saved copy match the model's" (generated:
   })
 }
 
+// The first of the stories' lines is line 4. ANNA takes a second a word, and BEN two.
+fn minute_of(stories: Str) -> Text {
+  "@presenter ANNA 60\n@presenter BEN 30\n@start 18:00:00\n{stories}\n@finish 18:01:00\n"
+}
+
+test "words after a name between two wrapped directions are that presenter's" with scenarios {
+  script = minute_of("@story Floods\nANNA: Thanks. [CAM\n2] BEN [CAM\n3]: Hello there.")
+  sheet = """
+    18:00:00 to 18:01:00 (Finish)
+    Story   Written    Kept  Latest start  If uncut
+    Floods   0:05.0  0:05.0      18:00:55  18:00:55
+    Fits, with 55 seconds to fill.
+
+    """
+  with_tool(() => {
+    expect run_command("- --prompter out.txt", input: script) == CommandResult { stdout: sheet }
+    expect read_file("out.txt") == """
+      == Floods ==
+
+      ANNA: Thanks. [CAM 2]
+
+      BEN: [CAM 3] Hello there.
+
+      == 18:01:00 Finish ==
+
+      """
+  })
+}
+
 test "a run that's refused changes no file" with scenarios {
   with_tool(() => {
     expect run_command("news.txt --prompter ./news.txt")

@@ -35,6 +35,10 @@ test "a direction may run over three lines, or from a name to its colon" {
   expect item_seconds("ANNA: a\n[SUPER\nNAME: Jane Doe\nTITLE: Mayor]\nb") == [2]
 }
 
+test "a name between two wrapped directions names the reader" {
+  expect item_seconds("ANNA: Thanks. [CAM\n2] BEN [CAM\n3]: Hello there.") == [1, 1]
+}
+
 table Filling | text: Str {
   plain       | "wide shot"
   presenter   | "BEN: wide"
