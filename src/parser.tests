@@ -75,6 +75,38 @@ test "wrapping a hint or a direction changes nothing, whatever is in it" (lines:
   expect passages_of(copy_text(lines, "\n")) == passages_of(copy_text(lines, " "))
 }
 
+// The aside that leads in opens after the words above, and closes on the name's line.
+type Turn { is_ben: Bool, leads_in: Aside?, before_name: List<Aside>, before_colon: List<Aside> }
+
+// Gives each spoken paragraph's reader, and its words.
+fn readings(lines: Str) -> List<(Text, Text)> {
+  passages_of(lines).flat_map(passage => passage.items.filter_map(item => {
+    :live(:speech(speech)) = item else return none
+    (speech.presenter.name, speech.wording.spoken.words().list().join(" "))
+  }))
+}
+
+test "words go to the reader who's named, whatever asides wrap around the name" (
+  turns: List<Turn>,
+) {
+  var text = "ANNA: a", expected: List<(Text, Text)> = [("ANNA", "a")]
+  for at, turn in turns {
+    name = if turn.is_ben { "BEN" } else { "ANNA" }
+    text.add(match turn.leads_in {
+      some(aside) => " " + aside_text(Aside { ..aside, lines: aside.lines + [:plain] }, "\n")
+      none => "\n"
+    })
+
+    for aside in turn.before_name { text.add(aside_text(aside, "\n")) }
+    text.add(" {name} ")
+    for aside in turn.before_colon { text.add(aside_text(aside, "\n")) }
+    text.add(": item {at} OK")
+    expected.push((name, "item {at} OK"))
+  }
+
+  expect readings(text) == expected
+}
+
 test "a hint adds no word to a hyphenated name, or after a no-break space" {
   expect item_seconds("ANNA: Sukhoi \{soo-KHOY}-35") == [3]
   expect item_seconds("ANNA: Nguyen\u{a0}\{nwen}'s") == [1]
