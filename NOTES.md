@@ -72,7 +72,7 @@ Scripts and files
   refused. To have "BREAKING: …" read out, put the presenter's name in front of it.
 - A colon between two digits is a time's, so a name that ends in a digit needs a space after its
   colon if a figure follows.
-- Directions before a name or its colon don't hide it, even if one of them began on an earlier line.
+- Directions before a name or its colon don't hide it, however many lines they're wrapped over.
 - A hint or a direction may run over any number of lines, but not past a blank one or one that
   begins with @.
 - A marker in the middle of a line is refused, unless it's in brackets. Characters that can't be

@@ -28,7 +28,10 @@ type Parser {
   optional: Optional? = none,
   pictures: Open<Pictures>? = none,
   paragraph: Open<Text>? = none,
-  copy_line: Open<Text>? = none,  // A line runs on until its hints and directions are closed.
+
+  // Lines run on until their hints and directions are closed. Each of these has all of an aside
+  // that it opens, so its words are from just the one line.
+  copy_lines: List<Open<Text>> = [],
 }
 
 fn Parser.mistake(self, message: Str) -> Mistake { Mistake { line: @line, message } }
@@ -54,10 +57,6 @@ fn Parser.read_paragraph(self, text: Str, line: Int) -> Paragraph {
 }
 
 fn Parser.end_paragraph(edit self) {
-  if @copy_line is some(unfinished) {
-    fail Mistake { line: unfinished.line, message: BracketError.unclosed.message }
-  }
-
   open = @paragraph.take() else return
   paragraph = @read_paragraph(open.value, open.line)
   if edit @pictures is some(pictures) {
@@ -94,8 +93,28 @@ fn Parser.find_presenter(self, name: Str, line: Int) -> Presenter? {
   none
 }
 
-fn Parser.end_copy_line(edit self) {
-  Open { line, value: text } = @copy_line.take() else return
+fn joined(lines: [Open<Text>]) -> Text { lines.map(line => line.value).join("") }
+
+// The name's colon may be on a later line, with only asides between them.
+fn Parser.starts_with_name(self, lines: [Open<Text>]) -> Bool {
+  if is_only_asides(lines[0].value) { return false }
+  var text = copy lines[0].value
+  if lines[1..].first_where(line => not is_only_asides(line.value)) is some(next)
+      and markers.split_label(next.value)?.name == "" {
+    text.add(next.value)
+  }
+
+  label = markers.split_label(text) else return false
+  @find_presenter(label.name, lines[0].line) is not none
+}
+
+// Adds lines that asides join into one, and that have one reader.
+fn Parser.add_joined_lines(edit self, lines: [Open<Text>]) {
+  (line, text) = (lines[0].line, joined(lines))
+  if ends_in_aside(text, starts_in_aside: false) {
+    fail Mistake { line, message: BracketError.unclosed.message }
+  }
+
   label = markers.split_label(text) else return add_text(edit @paragraph, text, line)
   presenter = @find_presenter(label.name, line) else return add_text(edit @paragraph, text, line)
   @end_paragraph()
@@ -104,21 +123,39 @@ fn Parser.end_copy_line(edit self) {
   add_text(edit @paragraph, label.rest, line)
 }
 
-fn Parser.add_copy(edit self, line: Str) {
-  // In "…the words [and their" and "direction] BEN: …", the name starts a line of its own.
-  (continued, rest) = split_continued_aside(line)
-  if @copy_line is some(earlier)
-      and not continued.is_empty()
-      and markers.split_label(rest) is some(label)
-      and @find_presenter(label.name, @line) is not none
-      and not is_only_asides("{earlier.value} {continued}") {
-    @add_copy(continued)
-    return @add_copy(rest)
+fn Parser.end_copy_lines(edit self) {
+  lines = replace(edit @copy_lines, [])
+  var first = 0
+  for at in 1..lines.size {
+    // In "…the words [and their" and "direction] BEN: …", the name starts a line of its own.
+    if @starts_with_name(lines[at..]) and not is_only_asides(joined(lines[first..at])) {
+      @add_joined_lines(lines[first..at])
+      first = at
+    }
   }
 
-  is_unfinished = ends_in_aside(line, starts_in_aside: @copy_line is not none)
-  add_text(edit @copy_line, line, @line)
-  if not is_unfinished { @end_copy_line() }
+  if not lines.is_empty() { @add_joined_lines(lines[first..]) }
+}
+
+fn Parser.add_copy(edit self, line: Str) {
+  is_unfinished = ends_in_aside(line, starts_in_aside: not @copy_lines.is_empty())
+  (continued, rest) = split_continued_aside(line)
+  if @copy_lines.is_empty() {
+    @copy_lines.push(Open { line: @line, value: copy line })
+  } else if continued.is_empty() {
+    @copy_lines[@copy_lines.size - 1].value.add(" {line}")
+  } else {
+    @copy_lines[@copy_lines.size - 1].value.add(" {continued}")
+    @copy_lines.push(Open { line: @line, value: copy rest })
+  }
+
+  if not is_unfinished { @end_copy_lines() }
+}
+
+// A blank line or a marker ends the paragraph, even inside an aside.
+fn Parser.end_copy(edit self) {
+  @end_copy_lines()
+  @end_paragraph()
 }
 
 fn Parser.end_story(edit self) {
@@ -207,11 +244,11 @@ fn Parser.add_line(edit self, bytes: [u8]) {
   }
 
   if line.starts_with("//") { return }
-  if line.is_empty() { return @end_paragraph() }
+  if line.is_empty() { return @end_copy() }
   if @stage is :finished { fail @mistake("nothing can follow the @finish") }
   if not line.starts_with("@") { return @add_copy(line) }
 
-  @end_paragraph()
+  @end_copy()
   @add_marker(markers.parse(line) catch e { fail @mistake(e.message) })
 }
 
