@@ -163,6 +163,40 @@ test "words after a name between two wrapped directions are that presenter's" wi
   })
 }
 
+test "a misplaced name or note is a bad script, and nothing is written" with scenarios {
+  (words, start) = each(
+    ("ANNA: Thanks. [CAM 2] BEN: The river is still rising.", "backtime: line 5: BEN: has to be"),
+    ("ANNA: Thanks.\n\nBEN\nThe river is still rising.", "backtime: line 7: BEN needs a colon"),
+    ("ANNA: A man has been arrested. // check with legal", "backtime: line 5: a // note has to be"),
+  )
+
+  with_tool(() => {
+    result = run_command("- --prompter old.txt", input: minute_of("@story Floods\n{words}"))
+    expect result.exit_code == 2 and result.stdout == "" and result.stderr.starts_with(start)
+    expect read_file("old.txt") == "Yesterday"
+  })
+}
+
+test "prose that only looks like a name or a note is timed" with scenarios {
+  story = """
+    @story Signs
+    // BEN: check this // twice
+    ANNA: Over to Ben: he has more. [BEN: stand by // cue]
+    Benn: the sign said REUBEN: left and//or right, and BEN was there.
+    @clip 0:10 BEN: report // second edit
+    """
+  sheet = """
+    18:00:00 to 18:01:00 (Finish)
+    Story  Written    Kept  Latest start  If uncut
+    Signs   0:29.0  0:29.0      18:00:31  18:00:31
+    Fits, with 31 seconds to fill.
+
+    """
+  with_tool(() => {
+    expect run_command("-", input: minute_of(story)) == CommandResult { stdout: sheet }
+  })
+}
+
 test "a run that's refused changes no file" with scenarios {
   with_tool(() => {
     expect run_command("news.txt --prompter ./news.txt")

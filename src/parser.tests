@@ -202,6 +202,70 @@ test "a handle or an address isn't a marker, and nor is anything in brackets" {
   expect item_seconds("ANNA: Follow @storyful, or news@story.tv [@clip 1:35 was here]") == [8]
 }
 
+const stray_name = "BEN: has to be at the start of a line, with a space after it. "
+  + "If it's to be read, don't write it in capitals"
+
+const lone_name =
+  "BEN needs a colon, as in BEN: Hello. " + "If it's to be read, don't write it in capitals"
+
+const stray_note = "a // note has to be on a line of its own"
+
+test "a name and its colon among the words are refused, at the name's line" {
+  line = each(
+    "ANNA: Thanks. [CAM 2] BEN: The river is still rising.",
+    "Thanks.BEN:Hello",
+    "ANNA: BEN: Hello",
+    "Tonight: 'BEN : Hello'",
+    "over[CAM 2]BEN \{ben}: Hello",
+    "Thanks. BEN [CAM\n2]: Hello",
+    "Thanks. BEN\n: Hello",
+  )
+
+  expect mistake_in(in_story("ANNA: a\nb\n{line}\nc")) == "7: {stray_name}"
+}
+
+test "a line with only a name is refused" {
+  line = each("BEN", "[CAM 2] BEN \{ben}", "BEN [CAM\n2]", "BEN [CAM\n2] Hello", "BEN\n: Hello")
+  expect mistake_in(in_story("ANNA: a\n{each("", "b")}\n{line}\nc")) == "7: {lone_name}"
+  expect mistake_in(in_story("ANNA: a [CAM\n2] BEN\nc")) == "6: {lone_name}"
+  expect mistake_in(in_story("BEN\nHello")) == "5: {lone_name}"
+}
+
+test "a note after words or directions is refused, at its line" {
+  line = each(
+    "ANNA: A man has been arrested. // check with legal",
+    "BEN: //check",
+    "[CAM 2] // or 3",
+    "[CAM 2]// or 3",
+    "arrested.\t//",
+    "arrested. // BEN: check",
+  )
+
+  expect mistake_in(in_story("ANNA: a\nb\n{line}\nc")) == "7: {stray_note}"
+}
+
+test "what only looks like a name or a note is speech" {
+  for words in [
+    "Over to Ben: he has more",
+    "Benn: hello",
+    "BEN was there",
+    "said REUBEN: left",
+    "said O'BEN: left",
+    "ask BEN's mother: she knows",
+    "and//or",
+    "see https://example.org",
+  ] {
+    expect readings("ANNA: a\n{words}") == [("ANNA", "a {words}")]
+  }
+
+  expect readings("ANNA: BEN") == [("ANNA", "BEN")]
+}
+
+test "brackets, a marker's line and a note's line may hold names and notes" {
+  lines = "// BEN: a // b\nANNA: a [BEN: b // c] \{x\nBEN\ny // z}\n@clip 0:10 BEN: a // b"
+  expect item_seconds(lines) == [1, 10]
+}
+
 test "a byte-order mark, as where two files were joined, doesn't hide a marker or a name" {
   expect item_seconds("ANNA: a\n\u{feff}@clip 1:35\n\u{feff}BEN: b c") == [1, 95, 1]
 }
