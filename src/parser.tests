@@ -266,6 +266,71 @@ test "brackets, a marker's line and a note's line may hold names and notes" {
   expect item_seconds(lines) == [1, 10]
 }
 
+// MARY JO is a presenter too, though her @presenter line is below the words.
+fn with_mary_jo(lines: Str) -> Text { in_story("ANNA: so {lines}\n@presenter MARY JO 60") }
+
+table Token   | text: Str {
+  ben         | "BEN"
+  mary_jo     | "MARY \{x} JO"
+  lookalike   | "Ben REUBEN"
+  half_a_name | "JO"
+  colon       | ":"
+  slashes     | "//"
+  and_or      | "and//or"
+  aside       | "[BEN: a // b]"
+  new_line    | "\nso"
+  wrapped     | "[a\nBEN: b] so"
+}
+
+test "words are refused at the first name with a colon, or note, and only then" (
+  tokens: List<Token>,
+) {
+  var line = 5, before: Token? = none, expected = "no mistake"
+  for token in tokens.filter(token => token is not :aside) {
+    if token is :new_line | :wrapped { line += 1 }
+    if token is :slashes or (token is :colon and before is some(:ben | :mary_jo)) {
+      expected = "{line}"
+      break
+    }
+
+    before = token
+  }
+
+  expect mistake_in(with_mary_jo(tokens.map(token => token.text).join(" "))).cut(':').0 == expected
+}
+
+test "a name is refused on a line of its own, whatever asides are around it" (turn: Turn) {
+  var text = match turn.leads_in {
+    some(aside) => aside_text(Aside { ..aside, lines: aside.lines + [:plain] }, "\n")
+    none => "\n"
+  }
+
+  for aside in turn.before_name { text.add(aside_text(aside, "\n")) }
+  line = 5 + text.count("\n")
+  name = if turn.is_ben { "BEN" } else { "MARY JO" }
+  text.add(name)
+  for aside in turn.before_colon { text.add(aside_text(aside, "\n")) }
+  expect mistake_in(with_mary_jo("{text}\nHello")).starts_with("{line}: {name} needs a colon")
+}
+
+test "no name with its colon, and no note, is ever speech, whatever lies around it" {
+  gaps = ["", " ", "\n", "\u{2003}", "\u{200b}", "[CAM 2]", " \{x} ", "[a\nb]", "\n// a\n"]
+  (early, late) = (each(gaps), each(gaps))
+  lines = each(
+    "a.{early}BEN{late}: b",
+    "a. MARY {early}JO{late}: b",
+    "a. {early}{late}// b",
+    "a.{early} {late}// b",
+  )
+
+  script = parse(with_mary_jo(lines)) catch _ { return }
+  for item in script.segments[0].passages[0].items {
+    :live(:speech(speech)) = item else continue
+    letters = unicode.words(speech.wording.spoken.replace("\u{200b}", "")).join("")
+    expect not ["BEN:", "MARYJO:", "//"].any(stray => letters.contains(stray))
+  }
+}
+
 test "a byte-order mark, as where two files were joined, doesn't hide a marker or a name" {
   expect item_seconds("ANNA: a\n\u{feff}@clip 1:35\n\u{feff}BEN: b c") == [1, 95, 1]
 }
