@@ -13,9 +13,6 @@ owner is most likely to want to change.
   it stands for a space, so one in the middle of a word or a figure splits it. A hint never does.
 - **Should words that refer back to a dropped clip go with it?** They don't. "That was her report"
   stays unless it's inside the `@optional`, and so do the earlier paragraphs of a long introduction.
-- **Should a name or a note count in the middle of a line?** Neither does. In
-  `Thanks. [CAM 2] BEN: Hello // check`, all four words are timed as the first reader's. So are
-  `Benn:`, which isn't in capitals, and `BEN` with no colon. Refusing those would refuse some prose.
 - **Should a paragraph of punctuation need a presenter?** It does, so `---` is refused above a
   story's first name, and is "ANNA: ---" on the prompter below it. It takes no time.
 - **How many ways of writing a figure should it know?** Those under "Words" below. Others, such as
@@ -35,6 +32,8 @@ owner is most likely to want to change.
 5. If I start a story by its latest start, I make the next fixed time. A second later, I don't.
 6. I'm never told that we fit when we don't. What's left over is stated in whole seconds.
 7. The prompter copy has everything that's kept, in order, and nothing that's dropped.
+8. A presenter's name in capitals with its colon, or a `//` note after a space, is never timed or
+   prompted as speech.
 
 ## Other rules
 Timing
@@ -71,8 +70,14 @@ Scripts and files
 - A line that starts with capitals and a colon has to name a presenter, and so a misspelled name is
   refused. To have "BREAKING: …" read out, put the presenter's name in front of it.
 - A colon between two digits is a time's, so a name that ends in a digit needs a space after its
-  colon if a figure follows.
+  colon if a figure follows, and is refused without one.
 - Directions before a name or its colon don't hide it, however many lines they're wrapped over.
+- A misplaced name is refused even above its `@presenter` line, and whatever hints, directions,
+  spaces or line breaks lie between it and its colon. It's a whole word unless it goes on from a
+  letter, so `O'BEN:` is speech and `Thanks-BEN:` isn't.
+- A line that has only a name and part of a wrapped direction is refused, unless the name's colon
+  follows that direction.
+- Hints and directions don't hide a note, so a line such as `[CAM 2]// or 3` is refused.
 - A hint or a direction may run over any number of lines, but not past a blank one or one that
   begins with @.
 - A marker in the middle of a line is refused, unless it's in brackets. Characters that can't be

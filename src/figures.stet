@@ -299,6 +299,12 @@ fn continues_word(c: Char) -> Bool {
   c is '\'' | '’' or unicode.category(c) is :nonspacing_mark | :spacing_mark | :format
 }
 
+// Says whether a letter after this text would go on with a word, and not begin one.
+pub fn ends_in_word(text: Str) -> Bool {
+  var rest = unicode.split_suffix_where(text, continues_word).0
+  rest.next_back() is some(last) and unicode.is_letter(last)
+}
+
 fn is_said_as_a_word(c: Char) -> Bool { c is '&' | '@' or unicode.category(c) is :currency_symbol }
 
 // Says whether there's a letter or a figure. Signs alone, such as a row of =, only divide the page.

@@ -7,6 +7,7 @@ import ./passage { Heading, Optional }
 import ./script { Script, Segment }
 import ./speech { Presenter, Speech }
 import ./story { Item, Paragraph, Pictures }
+import ./strays
 import ./wording { BracketError, Wording, ends_in_aside, is_only_asides, split_continued_aside }
 
 pub data Mistake { line: Int, message: Text }
@@ -19,6 +20,7 @@ type OpenStory { draft: Draft, speaker: Presenter? = none }
 type Stage = before_start | on_air(since: Int) | finished
 
 type Parser {
+  strays: strays.Checker,
   line: Int = 0,
   stage: Stage = :before_start,
   script: Script = Script { title: none, segments: [] },
@@ -57,6 +59,7 @@ fn Parser.read_paragraph(self, text: Str, line: Int) -> Paragraph {
 }
 
 fn Parser.end_paragraph(edit self) {
+  @strays.end_paragraph()
   open = @paragraph.take() else return
   paragraph = @read_paragraph(open.value, open.line)
   if edit @pictures is some(pictures) {
@@ -108,6 +111,23 @@ fn Parser.starts_with_name(self, lines: [Open<Text>]) -> Bool {
   @find_presenter(label.name, lines[0].line) is not none
 }
 
+fn Parser.check_for_strays(edit self, lines: [Open<Text>], names_reader: Bool) {
+  var is_in_name = names_reader
+  for Open { line, value: text } in lines {
+    wording = Wording(text) catch _ { return }  // The paragraph is refused when it ends.
+    {
+      if not is_in_name {
+        @strays.add_line(wording.spoken, line)
+      } else if wording.spoken.has(':') {
+        @strays.add_line_with_reader(wording.spoken, line)
+        is_in_name = false
+      }
+    } catch e {
+      fail Mistake { line: e.line, message: e.message }
+    }
+  }
+}
+
 // Adds lines that asides join into one, and that have one reader.
 fn Parser.add_joined_lines(edit self, lines: [Open<Text>]) {
   (line, text) = (lines[0].line, joined(lines))
@@ -115,12 +135,17 @@ fn Parser.add_joined_lines(edit self, lines: [Open<Text>]) {
     fail Mistake { line, message: BracketError.unclosed.message }
   }
 
-  label = markers.split_label(text) else return add_text(edit @paragraph, text, line)
-  presenter = @find_presenter(label.name, line) else return add_text(edit @paragraph, text, line)
-  @end_paragraph()
-  edit story = @story else fail Mistake { line, message: "this needs a @story above it" }
-  story.speaker = presenter
-  add_text(edit @paragraph, label.rest, line)
+  if markers.split_label(text) is some(label)
+      and @find_presenter(label.name, line) is some(presenter) {
+    @end_paragraph()
+    edit story = @story else fail Mistake { line, message: "this needs a @story above it" }
+    story.speaker = presenter
+    @check_for_strays(lines, names_reader: true)
+    add_text(edit @paragraph, label.rest, line)
+  } else {
+    @check_for_strays(lines, names_reader: false)
+    add_text(edit @paragraph, text, line)
+  }
 }
 
 fn Parser.end_copy_lines(edit self) {
@@ -235,10 +260,12 @@ fn Parser.add_marker(edit self, take marker: Marker) {
   }
 }
 
+fn tidy(line: Str) -> Text { markers.trim(line).replace("\t", " ").replace("\u{a0}", " ") }
+
 fn Parser.add_line(edit self, bytes: [u8]) {
   @line += 1
   text = bytes.utf8() else fail @mistake("this line isn't UTF-8")
-  line = markers.trim(text).replace("\t", " ").replace("\u{a0}", " ")
+  line = tidy(text)
   if line.char_list().any(c => unicode.category(c) is :control or c is '\u{2028}' | '\u{2029}') {
     fail @mistake("this line has a control character in it")
   }
@@ -252,8 +279,18 @@ fn Parser.add_line(edit self, bytes: [u8]) {
   @add_marker(markers.parse(line) catch e { fail @mistake(e.message) })
 }
 
+// A name can stray into words that are above its @presenter line. A bad line is reported in its
+// turn.
+fn presenter_names(source: [u8]) -> List<Text> {
+  source.split('\n').filter_map(line => {
+    if not line.contains("@presenter") { return none }
+    marker = markers.parse(tidy(try line.utf8())) catch _ { return none }
+    if marker is :presenter(presenter) { presenter.name } else { none }
+  })
+}
+
 pub fn parse(source: [u8]) -> Script {
-  var parser = Parser {}
+  var parser = Parser { strays: strays.Checker(presenter_names(source)) }
   for line in (source.strip_suffix("\n") else source).split('\n') { parser.add_line(line) }
   if parser.stage is not :finished { fail parser.mistake("the script has to end with a @finish") }
   parser.script

@@ -22,4 +22,6 @@ check '' '@story S\nA: 21 {hint}' 1 'OVERRUN of 198,200 seconds.'
 check '@story S\nA: Look' '@clip 0:01' 1 'OVERRUN of 98,201 seconds.'
 check '@story S\nA:' 'one [long] paragraph' 1 'OVERRUN of 198,200 seconds.'
 check '@story S\nA: [x' 'B: one\nlong] paragraph [x' 1 'OVERRUN of 98,200 seconds.' ']'
+check '@story S\nA: [x' 'x] one: é [x' 1 'OVERRUN of 198,200 seconds.' ']'
+check '@story S\nA: a [x\nx] A [x' 'x] [x' 0 'Fits, with 1,798 seconds to fill.' ']: b'
 check '@story S' 'A: Look\n@optional 1\n@clip 0:09\n@end' 0 'On time.'
