@@ -43,6 +43,37 @@ test "money" {
     == "a US two thousand dollars-a-day loss of minus three pounds"
 }
 
+test "a range that ends in a magnitude says its currency once" {
+  expect spell(each("£50-£60m", "£50-£60 million", "£50–60m")) == "fifty to sixty million pounds"
+  expect spell(each("£1m-2m", "£1 million-£2 million")) == "one million to two million pounds"
+  expect spell("£500k-£1m") == "five hundred thousand to one million pounds"
+}
+
+test "other ranges say the currency where it's written" {
+  expect spell("£50-£60") == "fifty pounds to sixty pounds"
+  expect spell("£5-$7m") == "five pounds to seven million dollars"
+  expect spell("£1m-2") == "one million pounds to two"
+  expect spell("£5 - £7m") == "five pounds - seven million pounds"
+}
+
+test "a fraction is part of its sum" {
+  expect spell(each("£2½m", "£2 ½ million")) == "two and a half million pounds"
+  expect spell("£1½ or $2½-3") == "one and a half pounds or two and a half to three dollars"
+  expect spell("£½m or €¾") == "half a million pounds or three quarters of a euro"
+  expect spell("£¼-½m") == "a quarter to half a million pounds"
+  expect spell("£4.99 ½ price") == "four pounds ninety-nine a half price"
+  expect spell("£5 ½% off") == "five pounds a half per cent off"
+}
+
+test "bn and tn count after any figure, but k and m only straight after a sum" {
+  expect spell("$5 bn") == "five billion dollars"
+  expect spell("2.5bn or 2½ tn") == "two point five billion or two and a half trillion"
+  expect spell("1500bn") == "one thousand five hundred billion"
+  expect spell("2m or 5k") == "two m or five k"
+  expect spell("£5 M&S voucher") == "five pounds M&S voucher"
+  expect spell("5 BN1, 5 TNT, 2nd Bn") == "five BN one, five TNT, second Bn"
+}
+
 test "clock times" {
   expect spell("18:05, 18:00, 06:00") == "eighteen oh five, eighteen hundred, six o'clock"
   expect spell("6.30pm, 7:00 a.m., 8pm") == "six thirty pm, seven a.m., eight pm"

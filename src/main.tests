@@ -197,6 +197,54 @@ test "prose that only looks like a name or a note is timed" with scenarios {
   })
 }
 
+// Takes a title and ANNA's words for each story.
+fn minute_of_stories(stories: [(Str, Str)]) -> Text {
+  minute_of(stories.map(((title, words)) => "@story {title}\nANNA: {words}").join("\n"))
+}
+
+test "sums are timed as they're said" with scenarios {
+  script = minute_of_stories([
+    ("Word", "£50-£60 million"),
+    ("Both", "£500k-£1m"),
+    ("Small", "£50-£60"),
+    ("Mixed", "£5-$7m"),
+    ("Voucher", "£5 M&S voucher"),
+    ("Depth", "2m"),
+  ])
+
+  sheet = """
+    18:00:00 to 18:01:00 (Finish)
+    Story    Written    Kept  Latest start  If uncut
+    Word      0:05.0  0:05.0      18:00:29  18:00:29
+    Both      0:07.0  0:07.0      18:00:34  18:00:34
+    Small     0:05.0  0:05.0      18:00:41  18:00:41
+    Mixed     0:06.0  0:06.0      18:00:46  18:00:46
+    Voucher   0:06.0  0:06.0      18:00:52  18:00:52
+    Depth     0:02.0  0:02.0      18:00:58  18:00:58
+    Fits, with 29 seconds to fill.
+
+    """
+  with_tool(() => {
+    expect run_command("-", input: script) == CommandResult { stdout: sheet }
+  })
+}
+
+test "a range of sums doesn't cost a passage that there's room for" with scenarios {
+  story =
+    "@story Repairs\nANNA: Repairs will cost £50-£60m.\n@optional 1 Date\nWork starts in May.\n@end"
+  sheet = """
+    18:00:00 to 18:00:12 (Finish)
+    Story    Written    Kept  Latest start  If uncut
+    Repairs   0:12.0  0:12.0      18:00:00  18:00:00
+    On time.
+
+    """
+  with_tool(() => {
+    expect run_command("-", input: minute_of(story).replace("18:01:00", "18:00:12"))
+      == CommandResult { stdout: sheet }
+  })
+}
+
 test "a run that's refused changes no file" with scenarios {
   with_tool(() => {
     expect run_command("news.txt --prompter ./news.txt")
