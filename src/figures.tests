@@ -126,6 +126,60 @@ test "the ways to write one figure are all read alike" (first: Small, second: Sm
   }
 }
 
+table Sign | text: Str | said: Str {
+  pounds   | "£"       | "pounds"
+  dollars  | "$"       | "dollars"
+  euros    | "€"       | "euros"
+}
+
+table Part | text: Str | said: Str {
+  whole    | ""        | ""
+  decimal  | ".5"      | " point five"
+  half     | "½"       | " and a half"
+  spaced   | " ¾"      | " and three quarters"
+}
+
+table Times  | text: Str  | said: Str {
+  k          | "k"        | " thousand"
+  m          | "m"        | " million"
+  capital    | "M"        | " million"
+  bn         | "bn"       | " billion"
+  spaced_bn  | " bn"      | " billion"
+  tn         | "tn"       | " trillion"
+  spaced_tn  | " tn"      | " trillion"
+  word       | " million" | " million"
+  hyphenated | "-billion" | " billion"
+}
+
+type Drawn { whole: Small, part: Part }
+
+fn Drawn.text(self) -> Text { "{@whole}{@part.text}" }
+
+fn Drawn.said(self) -> Text { "{numerals.cardinal(@whole)}{@part.said}" }
+
+test "a sum is its amounts and magnitudes in order, and then its currency" (
+  sign: Sign,
+  low: Drawn,
+  low_times: Times?,
+  high: Drawn,
+  times: Times,
+) {
+  (end, end_said) = ("{high.text()}{times.text}", "{high.said()}{times.said} {sign.said}")
+  expect spell("{sign.text}{end}") == end_said
+  for dash in ["-", "–", "-{sign.text}", "–{sign.text}"] {
+    expect spell("a {sign.text}{low.text()}{low_times?.text else ""}{dash}{end} loss")
+      == "a {low.said()}{low_times?.said else ""} to {end_said} loss"
+  }
+}
+
+test "a figure with no currency has bn and tn, and no other short magnitude" (figure: Drawn) {
+  for (short, said) in [("bn", "billion"), ("tn", "trillion"), ("k", "k"), ("m", "m")] {
+    for gap in ["", " "] {
+      expect spell("{figure.text()}{gap}{short}") == "{figure.said()} {said}"
+    }
+  }
+}
+
 expect spell("2½% or ¾") == "two and a half per cent or three quarters"
 expect spell("M25 and A1M") == "M twenty-five and A one M"
 
