@@ -59,11 +59,19 @@ Words
 - An 's, 'd, 'll or 've straight after a hint or a direction belongs to the word before, as in
   `Nguyen {nwen}'s`. So does a dash straight after a hint, as in `Sukhoi {soo-KHOY}-35`. Any other
   space beside a hint or a direction counts as it's written.
-- Four digits from 1100 to 2099 with no comma are a year, unless they're money or a measure.
+- Four digits from 1100 to 2099 with no comma are a year, unless they're money or a measure, or
+  have bn or tn.
 - A figure with a leading zero, or with more than fifteen digits, is read a digit at a time.
 - A dash between figures is "to", and one before a figure and after a space is "minus".
 - Ordinals, decades, decimals, percentages, degrees, clock times, ½ ⅓ ⅔ ¼ ¾, and sums in £, $ or €
   (with k, m, bn or tn) are expanded as they're said. 1/2 is just "one" and "two".
+- Where a dash joins two amounts in one currency, and the second has k, m, bn, tn or the word for
+  it, the currency is said once, last, whether or not the sign is repeated. Otherwise `£5-10` has it
+  once and `£5-£10` twice. A dash with a space beside it joins nothing.
+- A fraction is part of its sum, so `£2½m` is "two and a half million pounds", and `£½m` is "half a
+  million pounds". One that follows a decimal, or that's a percentage, isn't.
+- bn and tn count after any number or fraction, with or without a space, but not in a postcode such
+  as `BN1`. k and m count only straight after a sum, so `2m` is "two m".
 - 6.30 is a decimal unless am or pm follows it, or follows the other end of its dash.
 
 Scripts and files

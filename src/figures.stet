@@ -74,6 +74,24 @@ fn Number.as_year_or_quantity(self) -> Text {
   @as_quantity()
 }
 
+table Fraction   | symbol: Str | words: Str       | share: Str {
+  half           | "½"         | "a half"         | "half a"
+  third          | "⅓"         | "a third"        | "a third of a"
+  two_thirds     | "⅔"         | "two thirds"     | "two thirds of a"
+  quarter        | "¼"         | "a quarter"      | "a quarter of a"
+  three_quarters | "¾"         | "three quarters" | "three quarters of a"
+}
+
+fn scan_fraction(text: Str) -> (Fraction, Str)? {
+  fraction = try Fraction.all.first_where(fraction => text.starts_with(fraction.symbol))
+  (fraction, text[fraction.symbol.size..])
+}
+
+// A space may come before a number's fraction, but not after what could be a year.
+fn Number.before_fraction(self) -> Str {
+  if @whole.size < 4 { skip_spaces(@rest) } else { @rest }
+}
+
 const units: List<(Text, Text)> = [
   ("%", "per cent"),
   ("°C", "degrees Celsius"),
@@ -124,6 +142,27 @@ table Magnitude | abbreviation: Str {
   trillion      | "tn"
 }
 
+// Unlike k and m, bn and tn can't be metres or initials, so they need no currency and may follow a
+// space.
+fn read_bn_or_tn(text: Str) -> Reading? {
+  parted = skip_spaces(text)
+  for magnitude in [Magnitude.billion, :trillion] {
+    rest = strip_word(parted, magnitude.abbreviation) else continue
+    is_postcode = parted.size < text.size and count_digits(rest) > 0  // As in "5 BN1".
+    if not is_postcode { return Reading { words: magnitude.name, rest } }
+  }
+
+  none
+}
+
+// Reads what follows an amount that has no currency.
+fn read_unit(amount: Str, text: Str) -> Reading? {
+  from text
+
+  magnitude = read_bn_or_tn(text) else return read_measure(amount, text)
+  Reading { words: "{amount} {magnitude.words}", rest: magnitude.rest }
+}
+
 fn read_magnitude(text: Str) -> Reading? {
   parted = text.strip_prefix("-") else skip_spaces(text)
   for magnitude in Magnitude.all {
@@ -131,7 +170,7 @@ fn read_magnitude(text: Str) -> Reading? {
     if after is some(rest) { return Reading { words: magnitude.name, rest } }
   }
 
-  none
+  read_bn_or_tn(text)
 }
 
 fn Currency.name_for(self, amount: Str) -> Text {
@@ -151,26 +190,54 @@ fn Currency.price(self, number: Number) -> Text? {
   "{numerals.cardinal(change)} {if change == 1 { @small_unit } else { @small_units }}"
 }
 
-// The currency is written first but said last, so £5-10m is "five to ten million pounds".
+// One end of a sum. Its words don't have the currency, and its price, if it's said as one, does.
+type Amount { words: Text, rest: Str, price: Text? = none, has_magnitude: Bool = false }
+
+fn with_magnitude(words: Str, text: Str) -> Amount? {
+  from text
+
+  magnitude = try read_magnitude(text)
+  Amount { words: "{words} {magnitude.words}", rest: magnitude.rest, has_magnitude: true }
+}
+
+fn Currency.read_amount(self, text: Str) -> Amount? {
+  from text
+
+  if scan_fraction(text) is some((fraction, rest)) {
+    return with_magnitude(fraction.share, rest)
+      else Amount { words: fraction.words, rest, price: "{fraction.share} {@name}" }
+  }
+
+  // The fractions in "£4.99 ½ price" and "£5 ½% off" aren't the sum's.
+  number = try scan_number(text)
+  if number.decimals.is_empty()
+      and scan_fraction(number.before_fraction()) is some((fraction, rest))
+      and read_measure(fraction.words, rest) is none {
+    words = "{number.as_quantity()} and {fraction.words}"
+    return with_magnitude(words, rest) else Amount { words, rest }
+  }
+
+  words = number.as_quantity()
+  with_magnitude(words, number.rest) else Amount { words, rest: number.rest, price: @price(number) }
+}
+
+// The currency is written first but said last, so £5-£10m is "five to ten million pounds".
 fn read_money(text: Str) -> Reading? {
   currency = try Currency.all.first_where(currency => text.starts_with(currency.symbol))
-  number = try scan_number(text[currency.symbol.size..])
-  var amount = number.as_quantity(), rest = number.rest, price = currency.price(number)
-  if strip_dash(rest) is some(after) and scan_number(after) is some(upper) {
-    amount.add(" to {upper.as_quantity()}")
-    rest = upper.rest
-    price = if price is some(low) and currency.price(upper) is some(high) {
-      "{low} to {high}"
-    } else {
-      none
+  low = try currency.read_amount(text[currency.symbol.size..])
+
+  // Without a magnitude at their end, the two amounts of £5-£10 or £1m-2 are read one by one.
+  if strip_dash(low.rest) is some(after)
+      and currency.read_amount(after.trim_prefix(currency.symbol)) is some(high)
+      and (high.has_magnitude or not (low.has_magnitude or after.starts_with(currency.symbol))) {
+    if low.price is some(lowest) and high.price is some(highest) {
+      return Reading { words: "{lowest} to {highest}", rest: high.rest }
     }
+
+    return Reading { words: currency.name_for("{low.words} to {high.words}"), rest: high.rest }
   }
 
-  if read_magnitude(rest) is some(magnitude) {
-    return Reading { words: currency.name_for("{amount} {magnitude.words}"), rest: magnitude.rest }
-  }
-
-  Reading { words: price else currency.name_for(amount), rest }
+  Reading { words: low.price else currency.name_for(low.words), rest: low.rest }
 }
 
 fn starts_with_am_or_pm(text: Str) -> Bool {
@@ -204,30 +271,19 @@ fn read_clock_time(text: Str) -> Reading? {
   Reading { words: "{hour} {numerals.second_half(minutes)}", rest }
 }
 
-const fractions: List<(Text, Text)> = [
-  ("½", "a half"),
-  ("⅓", "a third"),
-  ("⅔", "two thirds"),
-  ("¼", "a quarter"),
-  ("¾", "three quarters"),
-]
-
 fn read_fraction(text: Str) -> Reading? {
-  (symbol, words) = try fractions.first_where(((symbol, _)) => text.starts_with(symbol))
-  rest = text[symbol.size..]
-  read_measure(words, rest) else Reading { words, rest }
+  (fraction, rest) = try scan_fraction(text)
+  read_unit(fraction.words, rest) else Reading { words: fraction.words, rest }
 }
 
-// A space may come before the fraction, but not after what could be a year.
 fn read_mixed_number(number: Number) -> Reading? {
-  fraction =
-    try read_fraction(if number.whole.size < 4 { skip_spaces(number.rest) } else { number.rest })
+  fraction = try read_fraction(number.before_fraction())
   Reading { words: "{number.as_quantity()} and {fraction.words}", rest: fraction.rest }
 }
 
 fn read_number(text: Str) -> Reading? {
   number = try scan_number(text)
-  read_measure(number.as_quantity(), number.rest)
+  read_unit(number.as_quantity(), number.rest)
     else read_ordinal(number)
     else read_plural(number)
     else read_mixed_number(number)
@@ -310,7 +366,7 @@ fn is_said_as_a_word(c: Char) -> Bool { c is '&' | '@' or unicode.category(c) is
 // Says whether there's a letter or a figure. Signs alone, such as a row of =, only divide the page.
 pub fn has_words(text: Str) -> Bool {
   text.chars.any(c => unicode.is_letter(c) or c.is_digit())
-    or fractions.any(((symbol, _)) => text.contains(symbol))
+    or Fraction.all.any(fraction => text.contains(fraction.symbol))
 }
 
 // + and = are said too, unless there are more than two between words, which makes a divider.
