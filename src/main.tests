@@ -229,6 +229,38 @@ test "sums are timed as they're said" with scenarios {
   })
 }
 
+test "--spell-figures words the sums that it knows, and leaves the others" with scenarios {
+  sums: List<(Str, Str, Str)> = [
+    ("Repairs", "£50-£60m", "fifty to sixty million pounds"),
+    ("Fines", "£1m-2m", "one million to two million pounds"),
+    ("Lottery", "£2½m", "two and a half million pounds"),
+    ("Aid", "$5 bn", "five billion dollars"),
+    ("People", "2.5bn", "two point five billion"),
+    ("Refunds", "£1000s", "£1000s"),
+  ]
+
+  sheet = """
+    18:00:00 to 18:01:00 (Finish)
+    Story    Written    Kept  Latest start  If uncut
+    Repairs   0:05.0  0:05.0      18:00:32  18:00:32
+    Fines     0:06.0  0:06.0      18:00:37  18:00:37
+    Lottery   0:06.0  0:06.0      18:00:43  18:00:43
+    Aid       0:03.0  0:03.0      18:00:49  18:00:49
+    People    0:04.0  0:04.0      18:00:52  18:00:52
+    Refunds   0:04.0  0:04.0      18:00:56  18:00:56
+    Fits, with 32 seconds to fill.
+
+    """
+  script = minute_of_stories(sums.map(((title, written, _)) => (title, written)))
+  with_tool(() => {
+    expect run_command("- --prompter out.txt --spell-figures", input: script)
+      == CommandResult { stdout: sheet }
+    expect read_file("out.txt")
+      == sums.map(((title, _, said)) => "== {title} ==\n\nANNA: {said}\n\n").join("")
+        + "== 18:01:00 Finish ==\n"
+  })
+}
+
 test "a range of sums doesn't cost a passage that there's room for" with scenarios {
   story =
     "@story Repairs\nANNA: Repairs will cost £50-£60m.\n@optional 1 Date\nWork starts in May.\n@end"

@@ -12,6 +12,32 @@ test "a hint or a direction doesn't change how a figure is spelled" {
   expect spelled_copy("Sukhoi \{soo-KHOY}-35") == "Sukhoi \{soo-KHOY}-thirty-five"
 }
 
+test "a sum that runs into other letters stays as it's written, and keeps its time" {
+  for (sum, words) in [
+    ("£1000s", 4),
+    ("$5b", 3),
+    ("US$5mn", 4),
+    ("-£5b", 4),
+    ("£5-10b", 5),
+    ("£50-£60b", 6),
+    ("£500m-1b", 7),
+    ("5-£6b", 5),
+    ("£2½b", 5),
+    ("£2½-3b", 7),
+    ("£¾b", 4),
+    ("$5\{five}b", 3),
+  ] {
+    expect spelled_copy("2 {sum} 3") == "two {sum} three"
+    expect figures.count_words(Wording(sum).spoken) == words
+  }
+}
+
+test "a sum is spelled if anything parts it from the letters after it" {
+  expect spelled_copy("£5 M&S, £5-a-day, $5[GFX]b")
+    == "five pounds M&S, five pounds-a-day, five dollars[GFX]b"
+  expect spelled_copy("5b and A1M") == "five b and A one M"
+}
+
 const fragments =
   "1|20|000|,|.|-| |  |%|th|'s|é|£|m|million|:|pm|½|[CAM 2]|\{say 9}| [GFX] | \{hint}"
 
