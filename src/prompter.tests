@@ -60,3 +60,21 @@ test "the spelled copy has the words that were timed, and every aside" (choices:
   expect asides(shown) == asides(original)
   if figures.spell(original.spoken) == original.spoken { expect shown == original }
 }
+
+type Whole = Int where 0 <= it <= 9999
+
+test "a sum is put in words only where all of it is understood" (low: Whole, high: Whole) {
+  for first in ["", "£{low}-", "£{low}k-", "£{low}½–", "£{low}m-£", "${low}-£", "{low}-£", "-£"] {
+    for amount in ["{high}", "{high}.50", "{high}½", "¼"] {
+      sum = "{if first.is_empty() { "€" } else { first }}{amount}"
+      for letters in ["s", "b", "mn", "bln", "th", "millions", "é"] {
+        expect spelled_copy("a {sum}{letters}, 2") == "a {sum}{letters}, two"
+      }
+
+      for letters in ["", "k", "M", "bn", "million"] {
+        shown = spelled_copy("a {sum}{letters}, 2")
+        expect shown.chars.all(c => unicode.is_letter(c) or c is ' ' | '-' | ',')
+      }
+    }
+  }
+}
