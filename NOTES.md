@@ -72,6 +72,9 @@ Words
   million pounds". One that follows a decimal, or that's a percentage, isn't.
 - bn and tn count after any number or fraction, with or without a space, but not in a postcode such
   as `BN1`. k and m count only straight after a sum, so `2m` is "two m".
+- A sum that runs straight into any other letters, such as `£1000s` or `$5b`, stays as it's written
+  under `--spell-figures`, and so does a range that ends in one, such as `£500m-1b`. It's timed as
+  its figures, its sign and those letters, so `$5b` is three words.
 - 6.30 is a decimal unless am or pm follows it, or follows the other end of its dash.
 
 Scripts and files

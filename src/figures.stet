@@ -200,17 +200,18 @@ fn with_magnitude(words: Str, text: Str) -> Amount? {
   Amount { words: "{words} {magnitude.words}", rest: magnitude.rest, has_magnitude: true }
 }
 
-fn Currency.read_amount(self, text: Str) -> Amount? {
+fn Currency.read_amount(self, text: Str, with_fraction: Bool = true) -> Amount? {
   from text
 
-  if scan_fraction(text) is some((fraction, rest)) {
+  if with_fraction and scan_fraction(text) is some((fraction, rest)) {
     return with_magnitude(fraction.share, rest)
       else Amount { words: fraction.words, rest, price: "{fraction.share} {@name}" }
   }
 
   // The fractions in "£4.99 ½ price" and "£5 ½% off" aren't the sum's.
   number = try scan_number(text)
-  if number.decimals.is_empty()
+  if with_fraction
+      and number.decimals.is_empty()
       and scan_fraction(number.before_fraction()) is some((fraction, rest))
       and read_measure(fraction.words, rest) is none {
     words = "{number.as_quantity()} and {fraction.words}"
@@ -221,14 +222,36 @@ fn Currency.read_amount(self, text: Str) -> Amount? {
   with_magnitude(words, number.rest) else Amount { words, rest: number.rest, price: @price(number) }
 }
 
+fn scan_currency(text: Str) -> (Currency, Str)? {
+  currency = try Currency.all.first_where(currency => text.starts_with(currency.symbol))
+  (currency, text[currency.symbol.size..])
+}
+
+// If this begins with a sum that runs straight into unknown letters, as £1000s and £5m-1b do,
+// returns the text from those letters on.
+fn after_run_on_sum(text: Str) -> Str? {
+  (currency, amounts) = try scan_currency(text)
+  var rest = (try currency.read_amount(amounts)).rest
+  if strip_dash(rest) is some(after)
+      and currency.read_amount(after.trim_prefix(currency.symbol)) is some(high) {
+    rest = high.rest
+  }
+
+  if starts_with_letter(rest) { rest } else { none }
+}
+
 // The currency is written first but said last, so £5-£10m is "five to ten million pounds".
 fn read_money(text: Str) -> Reading? {
-  currency = try Currency.all.first_where(currency => text.starts_with(currency.symbol))
-  low = try currency.read_amount(text[currency.symbol.size..])
+  (currency, amounts) = try scan_currency(text)
+
+  // A sum that runs on is only timed, with its sign as a word and any fraction as another figure.
+  runs_on = after_run_on_sum(text) is not none
+  low = currency.read_amount(amounts, with_fraction: not runs_on)
+    else return if runs_on { Reading { words: currency.name, rest: amounts } } else { none }
 
   // Without a magnitude at their end, the two amounts of £5-£10 or £1m-2 are read one by one.
   if strip_dash(low.rest) is some(after)
-      and currency.read_amount(after.trim_prefix(currency.symbol)) is some(high)
+      and currency.read_amount(after.trim_prefix(currency.symbol), not runs_on) is some(high)
       and (high.has_magnitude or not (low.has_magnitude or after.starts_with(currency.symbol))) {
     if low.price is some(lowest) and high.price is some(highest) {
       return Reading { words: "{lowest} to {highest}", rest: high.rest }
@@ -315,7 +338,7 @@ fn read_figure(text: Str, context: Context) -> Reading? {
 // Where a figure is in a text, and its words, with any spaces that part them from their neighbours.
 pub data Figure { start: Int, end: Int, words: Text }
 
-pub fn find_all(text: Str) -> List<Figure> {
+fn find_all(text: Str) -> List<Figure> {
   var found = List<Figure>(), rest = text, context = Context.space, follows_letter = false
   loop {
     if read_figure(rest, context) is some(reading) {
@@ -338,7 +361,27 @@ pub fn find_all(text: Str) -> List<Figure> {
   }
 }
 
-// Returns the text with each figure replaced by the words that a presenter would say.
+// Leaves out a sum that runs into unknown letters, since its words would be a guess. Any figures
+// that lead straight into it are left out too, so that no range is half in words.
+pub fn find_spellable(text: Str) -> List<Figure> {
+  var spellable = List<Figure>(), written_until = 0
+  for figure in take find_all(text) {
+    written = text[figure.start..]
+    if after_run_on_sum(strip_dash(written) else written) is some(rest) {
+      written_until = text.size - rest.size
+      var start = figure.start
+      while spellable.last()?.end == start and spellable.pop() is some(before) {
+        start = before.start
+      }
+    }
+
+    if figure.start >= written_until { spellable.push(figure) }
+  }
+
+  spellable
+}
+
+// Returns the text with each figure replaced by the words that it's timed as.
 pub fn spell(text: Str) -> Text {
   var spelled = "", done = 0
   for figure in find_all(text) {

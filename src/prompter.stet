@@ -95,7 +95,7 @@ fn segment_blocks(plan: Plan) -> List<Block> {
 // The figures are found in the text that's timed, which differs from the words as they're written
 // only in its spaces. An aside that's inside a figure comes out after it.
 fn with_figures_spelled(wording: Wording) -> Text {
-  found = figures.find_all(wording.spoken)
+  found = figures.find_spellable(wording.spoken)
   var text = "", at = 0, next = 0, figure_end = 0
   for piece in wording.pieces {
     :words(words) = piece else {

@@ -48,6 +48,13 @@ fn letter_runs(text: Str) -> List<Text> {
     .map(run => copy run)
 }
 
+fn has_sum_and_letters(text: Str) -> Bool {
+  text.split_text("£")[1..].any(sum => {
+    var rest = sum
+    rest.next_char() is some('0'..='9' | '.' | '½') and rest.chars.any(unicode.is_letter)
+  })
+}
+
 fn asides(wording: Wording) -> List<Piece> {
   wording.pieces.filter(piece => piece is not :words(_))
 }
@@ -56,7 +63,11 @@ test "the spelled copy has the words that were timed, and every aside" (choices:
   parts = fragments.split('|').list()
   paragraph = choices.map(choice => parts[Int(choice) % parts.size]).join("")
   (original, shown) = (Wording(paragraph), Wording(spelled_copy(paragraph)))
-  expect letter_runs(shown.spoken) == letter_runs(figures.spell(original.spoken))
+
+  // Only a sum that runs into letters may be left, and it's timed on the copy as it was before.
+  may_be_left = has_sum_and_letters(shown.spoken)
+  expect letter_runs(if may_be_left { figures.spell(shown.spoken) } else { shown.spoken })
+    == letter_runs(figures.spell(original.spoken))
   expect asides(shown) == asides(original)
   if figures.spell(original.spoken) == original.spoken { expect shown == original }
 }
