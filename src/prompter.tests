@@ -28,7 +28,7 @@ test "a sum that runs into other letters stays as it's written, and keeps its ti
     ("$5\{five}b", 3),
   ] {
     expect spelled_copy("2 {sum} 3") == "two {sum} three"
-    expect figures.count_words(Wording(sum).spoken) == words
+    expect words_in(sum) == words
   }
 }
 
@@ -36,6 +36,13 @@ test "a sum is spelled if anything parts it from the letters after it" {
   expect spelled_copy("£5 M&S, £5-a-day, $5[GFX]b")
     == "five pounds M&S, five pounds-a-day, five dollars[GFX]b"
   expect spelled_copy("5b and A1M") == "five b and A one M"
+}
+
+fn words_in(paragraph: Str) -> Int { figures.count_words(Wording(paragraph).spoken) }
+
+test "an apostrophe between a figure and a word doesn't make the spelled copy longer" {
+  paragraph = each("the players'[GFX]£5m deal", "£3 [GFX] million'worth", "1\{one}1'x")
+  expect words_in(spelled_copy(paragraph)) == words_in(paragraph)
 }
 
 const fragments =
