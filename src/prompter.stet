@@ -120,6 +120,12 @@ fn with_figures_spelled(wording: Wording) -> Text {
   text
 }
 
+fn spelled(wording: Wording) -> Wording {
+  claim figures.count_words(result.spoken) == figures.count_words(wording.spoken)
+
+  Wording(with_figures_spelled(wording)) catch _ { panic("spelling leaves the brackets alone") }
+}
+
 // Every paragraph names its reader, since the one that first did may have been dropped.
 fn paragraph_text(paragraph: Paragraph, style: Figures) -> Text {
   claim if paragraph is :directions(text) { result == text }
@@ -127,12 +133,16 @@ fn paragraph_text(paragraph: Paragraph, style: Figures) -> Text {
     result == speech.presenter.name.bytes + ": " + written(speech.wording.pieces)
   }
 
+  claim if paragraph is :speech(speech) and style is :in_words {
+    result == speech.presenter.name.bytes + ": " + written(spelled(speech.wording).pieces)
+  }
+
   match paragraph {
     :speech(speech) => {
       var text = "{speech.presenter.name}: "
       match style {
         :as_written => for piece in speech.wording.pieces { text.add(piece.text()) }
-        :in_words => text.add(with_figures_spelled(speech.wording))
+        :in_words => for piece in spelled(speech.wording).pieces { text.add(piece.text()) }
       }
 
       text

@@ -96,3 +96,19 @@ test "a sum is put in words only where all of it is understood" (low: Whole, hig
     }
   }
 }
+
+const sum_fragments = "£1|$20|£|5|1990|.50|-|-£| |½|¾|m|k|bn| tn|million|b|s|%|'|[CAM 2]|\{hint}"
+
+test "spelling never changes how long a paragraph takes to read" (choices: List<u8>) {
+  parts = "{fragments}|{sum_fragments}".split('|').map(part => copy part)
+  for size in 0..=choices.size {
+    paragraph =
+      choices[..size].last_items(8).map(choice => parts[Int(choice) % parts.size]).join("")
+    expect words_in(spelled_copy(paragraph)) == words_in(paragraph)
+
+    // It isn't met by leaving the figures as they are.
+    if not paragraph.contains("'") {
+      expect spelled_copy(paragraph) == with_figures_spelled(Wording(paragraph))
+    }
+  }
+}
