@@ -34,6 +34,7 @@ owner is most likely to want to change.
 7. The prompter copy has everything that's kept, in order, and nothing that's dropped.
 8. A presenter's name in capitals with its colon, or a `//` note after a space, is never timed or
    prompted as speech.
+9. Spelling the figures never changes how long a paragraph takes to read.
 
 ## Other rules
 Timing
@@ -102,4 +103,5 @@ Scripts and files
 - The prompter copy replaces an existing file, unless a line of that begins with a marker. So it
   never replaces a script or a part of one, even one that was piped in.
 - `--spell-figures` writes the words that were timed. A hint or a direction inside an amount comes
-  after it, so `£3 [GFX] million` is "three million pounds [GFX]".
+  after it, so `£3 [GFX] million` is "three million pounds [GFX]". A paragraph that would gain a
+  word by that, as `players'[GFX]£5m` would with no space after its apostrophe, stays as it's written.

@@ -120,10 +120,14 @@ fn with_figures_spelled(wording: Wording) -> Text {
   text
 }
 
+// An apostrophe can join a figure's words to a neighbour that an aside then parts them from, as in
+// "players'[GFX]£5m". Such a paragraph stays as it's written, which is how it was timed.
 fn spelled(wording: Wording) -> Wording {
   claim figures.count_words(result.spoken) == figures.count_words(wording.spoken)
 
-  Wording(with_figures_spelled(wording)) catch _ { panic("spelling leaves the brackets alone") }
+  shown = Wording(with_figures_spelled(wording)) catch _ { panic("spelling keeps the brackets") }
+  keeps_time = figures.count_words(shown.spoken) == figures.count_words(wording.spoken)
+  if keeps_time { shown } else { wording }
 }
 
 // Every paragraph names its reader, since the one that first did may have been dropped.

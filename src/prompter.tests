@@ -41,7 +41,7 @@ test "a sum is spelled if anything parts it from the letters after it" {
 fn words_in(paragraph: Str) -> Int { figures.count_words(Wording(paragraph).spoken) }
 
 test "an apostrophe between a figure and a word doesn't make the spelled copy longer" {
-  paragraph = each("the players'[GFX]£5m deal", "£3 [GFX] million'worth", "1\{one}1'x")
+  paragraph = each("the players'[GFX]£5m deal", "£3 [GFX] million'worth", "1\{one}1'sé")
   expect words_in(spelled_copy(paragraph)) == words_in(paragraph)
 }
 
@@ -69,7 +69,7 @@ fn asides(wording: Wording) -> List<Piece> {
 test "the spelled copy has the words that were timed, and every aside" (choices: List<u8>) {
   parts = fragments.split('|').list()
   paragraph = choices.map(choice => parts[Int(choice) % parts.size]).join("")
-  (original, shown) = (Wording(paragraph), Wording(spelled_copy(paragraph)))
+  (original, shown) = (Wording(paragraph), Wording(with_figures_spelled(Wording(paragraph))))
 
   // Only a sum that runs into letters may be left, and it's timed on the copy as it was before.
   may_be_left = has_sum_and_letters(shown.spoken)
@@ -107,8 +107,8 @@ test "spelling never changes how long a paragraph takes to read" (choices: List<
     expect words_in(spelled_copy(paragraph)) == words_in(paragraph)
 
     // It isn't met by leaving the figures as they are.
-    if not paragraph.contains("'") {
-      expect spelled_copy(paragraph) == with_figures_spelled(Wording(paragraph))
-    }
+    in_words = with_figures_spelled(Wording(paragraph))
+    is_joined = paragraph.contains("'") and words_in(in_words) != words_in(paragraph)
+    expect spelled_copy(paragraph) == if is_joined { paragraph } else { in_words }
   }
 }
