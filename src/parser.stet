@@ -123,6 +123,7 @@ fn Parser.check_for_strays(edit self, lines: [Open<Text>], names_reader: Bool) {
         is_in_name = false
       }
     } catch e {
+      @end_paragraph()  // A mistake in its earlier lines comes first.
       fail Mistake { line: e.line, message: e.message }
     }
   }

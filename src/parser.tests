@@ -244,6 +244,11 @@ test "a note after words or directions is refused, at its line" {
   expect mistake_in(in_story("ANNA: a\nb\n{line}\nc")) == "7: {stray_note}"
 }
 
+test "a mistake earlier in the paragraph is reported before a misplaced name or note" {
+  (first, later) = (each("ANNA: a]", "ANNA: a @clip 0:05", "a"), each("BEN", "b BEN: c", "b // c"))
+  expect mistake_in(in_story("{first}\n{later}")) == mistake_in(in_story(first))
+}
+
 test "what only looks like a name or a note is speech" {
   for words in [
     "Over to Ben: he has more",
