@@ -3,6 +3,7 @@ import ./clock { Length, show_length, show_time }
 import ./figures
 import ./passage { Passage }
 import ./plan { Plan }
+import ./speech { Speech }
 import ./story { Item, Paragraph }
 import ./wording { Wording, written }
 
@@ -122,12 +123,12 @@ fn with_figures_spelled(wording: Wording) -> Text {
 
 // An apostrophe can join a figure's words to a neighbour that an aside then parts them from, as in
 // "players'[GFX]£5m". Such a paragraph stays as it's written, which is how it was timed.
-fn spelled(wording: Wording) -> Wording {
-  claim figures.count_words(result.spoken) == figures.count_words(wording.spoken)
+fn spelled(speech: Speech) -> Speech {
+  claim result.presenter == speech.presenter and result.length == speech.length
 
-  shown = Wording(with_figures_spelled(wording)) catch _ { panic("spelling keeps the brackets") }
-  keeps_time = figures.count_words(shown.spoken) == figures.count_words(wording.spoken)
-  if keeps_time { shown } else { wording }
+  wording = Wording(with_figures_spelled(speech.wording)) catch _ { panic("the brackets are kept") }
+  shown = Speech(speech.presenter, wording)
+  if shown.length == speech.length { shown } else { speech }
 }
 
 // Every paragraph names its reader, since the one that first did may have been dropped.
@@ -138,7 +139,7 @@ fn paragraph_text(paragraph: Paragraph, style: Figures) -> Text {
   }
 
   claim if paragraph is :speech(speech) and style is :in_words {
-    result == speech.presenter.name.bytes + ": " + written(spelled(speech.wording).pieces)
+    result == speech.presenter.name.bytes + ": " + written(spelled(speech).wording.pieces)
   }
 
   match paragraph {
@@ -146,7 +147,7 @@ fn paragraph_text(paragraph: Paragraph, style: Figures) -> Text {
       var text = "{speech.presenter.name}: "
       match style {
         :as_written => for piece in speech.wording.pieces { text.add(piece.text()) }
-        :in_words => for piece in spelled(speech.wording).pieces { text.add(piece.text()) }
+        :in_words => for piece in spelled(speech).wording.pieces { text.add(piece.text()) }
       }
 
       text
