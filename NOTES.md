@@ -1,28 +1,11 @@
 # Notes
 
 ## Open questions
-SPEC.md is a brief, so the script's markings are this program's own. These are the choices that the
-owner is most likely to want to change.
-
-- **What is a clip's introduction?** Here it's the last paragraph, or pictures with speech over
-  them, before the clip in the same story. A paragraph needs a letter or a figure outside its
-  brackets to count, so `[ROLL VT].`, `---` and `===` don't. Marking a clip optional takes its
-  introduction too, with whatever lies between them. An optional introduction to a clip that has to
-  stay, or that's in another passage, is refused.
-- **Is `over[CAM 2]now` one word or two?** Two. A direction with a letter or a digit straight after
-  it stands for a space, so one in the middle of a word or a figure splits it. A hint never does.
-- **Should words that refer back to a dropped clip go with it?** They don't. "That was her report"
-  stays unless it's inside the `@optional`, and so do the earlier paragraphs of a long introduction.
-- **Should a paragraph of punctuation need a presenter?** It does, so `---` is refused above a
-  story's first name, and is "ANNA: ---" on the prompter below it. It takes no time.
-- **How many ways of writing a figure should it know?** Those under "Words" below. Others, such as
-  `$5 bn`, `£2½m`, `£1000s`, `1 000` and a score of `2-1`, may be timed a few words out, and
-  `--spell-figures` words them badly. The alternative is to leave them as they're written.
-- **Which way do priorities run?** Priority 1 is the first to go.
-- **Does a low priority go even when that doesn't help?** No. If a later priority has to go anyway,
-  and that leaves room for an earlier one, the earlier one stays.
-- **Can part of a voice-over be optional?** No. Pictures and their speech stay or go as one.
-- **Whose English?** British: 105 is "one hundred and five", and 5% is "five per cent".
+- **Should a dash with spaces join two sums?** It doesn't, since it may be a pause. So `£50 - £60m`
+  is "fifty pounds - sixty million pounds".
+- **Should an apostrophe join a figure to the word beside it?** It does, so `players'£5m` is timed a
+  word short. With a direction after that apostrophe, spelling would add the word, and so by rule 9
+  `--spell-figures` leaves the paragraph as it's written. Parting them would change other sheets.
 
 ## Rules that must always hold
 1. Directions and pronunciation hints never add reading time.
@@ -44,10 +27,22 @@ Timing
 - A fixed time is within twelve hours of its segment's start, and may be after midnight.
 
 Drops
+- If a later priority has to go anyway, and that leaves room for an earlier one, the earlier one
+  stays.
+- Pictures and their speech stay or go as one, so part of a voice-over can't be optional.
 - Among passages of one priority, the longest that fits is kept first, and of two that are equally
   long, the earlier. It doesn't search for the combination that leaves the least to fill.
 - An optional passage that takes no time is never dropped.
 - Optional passages don't nest. To make a whole story optional, mark everything below its `@story`.
+
+Clips
+- A clip's introduction is the last paragraph, or pictures with speech over them, before the clip in
+  the same story. A paragraph needs a letter or a figure outside its brackets to count, so
+  `[ROLL VT].`, `---` and `===` don't.
+- Marking a clip optional takes its introduction too, with whatever lies between them. An optional
+  introduction to a clip that has to stay, or that's in another passage, is refused.
+- Words that refer back to a dropped clip stay unless they're inside its `@optional`, and so do the
+  earlier paragraphs of a long introduction.
 - Clips in a row share an introduction. A later one can be optional by itself, but if the first is
   optional, the rest have to be in its passage.
 
@@ -57,9 +52,12 @@ Words
   expanded.
 - Three or more of + and = with no word between them are a divider, and take no time. Nor does a
   paragraph with no letter or figure.
+- A direction with a letter or a digit straight after it stands for a space, so `over[CAM 2]now` is
+  two words. A hint never does.
 - An 's, 'd, 'll or 've straight after a hint or a direction belongs to the word before, as in
   `Nguyen {nwen}'s`. So does a dash straight after a hint, as in `Sukhoi {soo-KHOY}-35`. Any other
   space beside a hint or a direction counts as it's written.
+- Figures are in British English: 105 is "one hundred and five", and 5% is "five per cent".
 - Four digits from 1100 to 2099 with no comma are a year, unless they're money or a measure, or
   have bn or tn.
 - A figure with a leading zero, or with more than fifteen digits, is read a digit at a time.
@@ -68,7 +66,7 @@ Words
   (with k, m, bn or tn) are expanded as they're said. 1/2 is just "one" and "two".
 - Where a dash joins two amounts in one currency, and the second has k, m, bn, tn or the word for
   it, the currency is said once, last, whether or not the sign is repeated. Otherwise `£5-10` has it
-  once and `£5-£10` twice. A dash with a space beside it joins nothing.
+  once and `£5-£10` twice.
 - A fraction is part of its sum, so `£2½m` is "two and a half million pounds", and `£½m` is "half a
   million pounds". One that follows a decimal, or that's a percentage, isn't.
 - bn and tn count after any number or fraction, with or without a space, but not in a postcode such
@@ -77,10 +75,14 @@ Words
   under `--spell-figures`, and so does a range that ends in one, such as `£500m-1b`. It's timed as
   its figures, its sign and those letters, so `$5b` is three words.
 - 6.30 is a decimal unless am or pm follows it, or follows the other end of its dash.
+- Other kinds of figure, such as `1 000` and a score of `2-1`, are read by these same rules, so they
+  may be timed a few words out, and worded badly.
 
 Scripts and files
 - A line that starts with capitals and a colon has to name a presenter, and so a misspelled name is
   refused. To have "BREAKING: …" read out, put the presenter's name in front of it.
+- A paragraph of punctuation needs a presenter, so `---` is refused above a story's first name, and
+  is "ANNA: ---" on the prompter below it.
 - A colon between two digits is a time's, so a name that ends in a digit needs a space after its
   colon if a figure follows, and is refused without one.
 - Directions before a name or its colon don't hide it, however many lines they're wrapped over.
@@ -103,5 +105,5 @@ Scripts and files
 - The prompter copy replaces an existing file, unless a line of that begins with a marker. So it
   never replaces a script or a part of one, even one that was piped in.
 - `--spell-figures` writes the words that were timed. A hint or a direction inside an amount comes
-  after it, so `£3 [GFX] million` is "three million pounds [GFX]". A paragraph that would gain a
-  word by that, as `players'[GFX]£5m` would with no space after its apostrophe, stays as it's written.
+  after it, so `£3 [GFX] million` is "three million pounds [GFX]". A paragraph whose time would
+  change stays as it's written.
