@@ -25,3 +25,8 @@ check '@story S\nA: [x' 'B: one\nlong] paragraph [x' 1 'OVERRUN of 98,200 second
 check '@story S\nA: [x' 'x] one: é [x' 1 'OVERRUN of 198,200 seconds.' ']'
 check '@story S\nA: a [x\nx] A [x' 'x] [x' 0 'Fits, with 1,798 seconds to fill.' ']: b'
 check '@story S' 'A: Look\n@optional 1\n@clip 0:09\n@end' 0 'On time.'
+
+# One paragraph of 200,000 sums, of which half are spelled and half stay as they're written.
+check '@story S\nA:' '£1m-2m [x] £1000s' 1 'OVERRUN of 998,200 seconds.'
+"$PROGRAM" script --prompter copy --spell-figures > sheet || [ $? = 1 ]
+[ "$(grep -o 'one million to two million pounds \[x\] £1000s' copy | wc -l)" -eq 100000 ]
