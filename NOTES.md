@@ -1,11 +1,8 @@
 # Notes
 
 ## Open questions
-- **Should a dash with spaces join two sums?** It doesn't, since it may be a pause. So `£50 - £60m`
-  is "fifty pounds - sixty million pounds".
-- **Should an apostrophe join a figure to the word beside it?** It does, so `players'£5m` is timed a
-  word short. With a direction after that apostrophe, spelling would add the word, and so by rule 9
-  `--spell-figures` leaves the paragraph as it's written. Parting them would change other sheets.
+- **Which is a paragraph's first line, if its reader's name has a line to itself?** The name's, so
+  `--from` takes that line and refuses the one below it.
 
 ## Rules that must always hold
 1. Directions and pronunciation hints never add reading time.
@@ -18,6 +15,8 @@
 8. A presenter's name in capitals with its colon, or a `//` note after a space, is never timed or
    prompted as speech.
 9. Spelling the figures never changes how long a paragraph takes to read.
+10. When I retime, what's over is never timed, dropped or prompted again, and a passage that has
+    begun is never cut off. Rules 3 to 7 hold for what's left.
 
 ## Other rules
 Timing
@@ -46,10 +45,29 @@ Clips
 - Clips in a row share an introduction. A later one can be optional by itself, but if the first is
   optional, the rest have to be in its passage.
 
+Retiming
+- `--from` takes a story's title exactly as the sheet prints it. Digits alone are always a line's
+  number, so a story called `1984` has to be given by its line.
+- A paragraph of directions or punctuation is a place like any other, and so is an `@optional` with
+  nothing in it. A name with no paragraph after it isn't.
+- `--at` is written as a script's times are. A mistake in the script is reported first, then a bad
+  place, and then a bad time.
+- A passage has begun if any of it that takes time is above the place, even an introduction above
+  its `@optional`. Words always count, however fast they're read. Directions, punctuation and a
+  clip of 0:00 don't.
+- A row ends in `(rest)` whenever the place is below its `@story` line, even if nothing lies
+  between them. A story with nothing left keeps its row and its heading, as an empty story does.
+- A passage has something left, and so can be `back in`, even if that's only a direction.
+- `Due` allows for the microsecond that each paragraph may have lost, so three thirds of a second
+  make a whole one. A dropped story is due when the next one is.
+
 Words
 - A word is a run of letters, with any apostrophes, so "twenty-five" and "U.S." are two words each.
   So is "per cent". Each of & + = @ and any currency sign is one. Abbreviations aren't
   expanded.
+- An apostrophe joins a figure to the word beside it, so `players'£5m` is timed a word short. With a
+  direction after that apostrophe, spelling would add the word, and so by rule 9 `--spell-figures`
+  leaves the paragraph as it's written.
 - Three or more of + and = with no word between them are a divider, and take no time. Nor does a
   paragraph with no letter or figure.
 - A direction with a letter or a digit straight after it stands for a space, so `over[CAM 2]now` is
@@ -67,6 +85,8 @@ Words
 - Where a dash joins two amounts in one currency, and the second has k, m, bn, tn or the word for
   it, the currency is said once, last, whether or not the sign is repeated. Otherwise `£5-10` has it
   once and `£5-£10` twice.
+- A dash with spaces doesn't join two sums, since it may be a pause. So `£50 - £60m` is "fifty
+  pounds - sixty million pounds".
 - A fraction is part of its sum, so `£2½m` is "two and a half million pounds", and `£½m` is "half a
   million pounds". One that follows a decimal, or that's a percentage, isn't.
 - bn and tn count after any number or fraction, with or without a space, but not in a postcode such
