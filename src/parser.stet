@@ -4,7 +4,7 @@ import ./clock
 import ./draft { Draft }
 import ./markers { Marker }
 import ./passage { Heading, Optional }
-import ./script { Script, Segment }
+import ./script { Place, Script, Segment }
 import ./speech { Presenter, Speech }
 import ./story { Item, Paragraph, Pictures }
 import ./strays
@@ -23,13 +23,14 @@ type Parser {
   strays: strays.Checker,
   line: Int = 0,
   stage: Stage = :before_start,
-  script: Script = Script { title: none, segments: [] },
+  script: Script = Script { title: none, segments: [], places: [] },
   presenters: Map<Text, Presenter> = Map(),
   stories: List<Draft> = [],
   story: OpenStory? = none,
   optional: Optional? = none,
   pictures: Open<Pictures>? = none,
   paragraph: Open<Text>? = none,
+  name_line: Int? = none,  // A paragraph begins at its reader's name, which may be above its text.
 
   // Lines run on until their hints and directions are closed. Each of these has all of an aside
   // that it opens, so its words are from just the one line.
@@ -38,8 +39,13 @@ type Parser {
 
 fn Parser.mistake(self, message: Str) -> Mistake { Mistake { line: @line, message } }
 
+fn next_place(draft: Draft, line: Int) -> Place {
+  Place { line, story_line: draft.heading.line, items_above: draft.entries.size }
+}
+
 fn Parser.add_item(edit self, take item: Item, line: Int) {
   edit story = @story else fail Mistake { line, message: "this needs a @story above it" }
+  @script.places.push(next_place(story.draft, line))
   story.draft.add(item, @optional) catch _ {
     fail Mistake {
       line,
@@ -60,12 +66,13 @@ fn Parser.read_paragraph(self, text: Str, line: Int) -> Paragraph {
 
 fn Parser.end_paragraph(edit self) {
   @strays.end_paragraph()
+  name_line = @name_line.take()
   open = @paragraph.take() else return
   paragraph = @read_paragraph(open.value, open.line)
   if edit @pictures is some(pictures) {
     pictures.value.paragraphs.push(paragraph)
   } else {
-    @add_item(:live(paragraph), open.line)
+    @add_item(:live(paragraph), name_line else open.line)
   }
 }
 
@@ -141,6 +148,7 @@ fn Parser.add_joined_lines(edit self, lines: [Open<Text>]) {
     @end_paragraph()
     edit story = @story else fail Mistake { line, message: "this needs a @story above it" }
     story.speaker = presenter
+    @name_line = line
     @check_for_strays(lines, names_reader: true)
     add_text(edit @paragraph, label.rest, line)
   } else {
@@ -241,12 +249,15 @@ fn Parser.add_marker(edit self, take marker: Marker) {
     :story(title) => {
       _ = @segment_start()
       @end_story()
-      @story = OpenStory { draft: Draft(Heading { title, line: @line }) }
+      draft = Draft(Heading { title, line: @line })
+      @script.places.push(next_place(draft, @line))
+      @story = OpenStory { draft }
     }
     :clip(clip) => @add_item(:clip(clip), @line)
     :pictures(pictures) => @pictures = Open { line: @line, value: pictures }
     :optional(priority, label) => {
-      if @story is none { fail @mistake("this needs a @story above it") }
+      story = @story else fail @mistake("this needs a @story above it")
+      @script.places.push(next_place(story.draft, @line))
       @optional = Optional { priority, label, line: @line }
     }
     :end => @end_block()

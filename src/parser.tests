@@ -134,6 +134,25 @@ test "each story has a passage" {
   expect passages_of("@story One").map(passage => passage.heading.line) == [4, 5]
 }
 
+// Gives each place's line, and how many of its story's items are above it.
+fn places_in(lines: Str) -> List<(Int, Int)> {
+  parse(in_story(lines)).places.map(place => (place.line, Int(place.items_above)))
+}
+
+test "a story, an optional passage, a clip, pictures and a paragraph each begin at a place" {
+  expect places_in("[CAM 1]\nANNA: a\nb\n\n// note\n@optional 1\n@clip 0:05\n@end\n---\n@story Two")
+    == [(4, 0), (5, 0), (6, 1), (10, 2), (11, 2), (13, 3), (14, 0)]
+  expect places_in("@pictures 0:05\nANNA: a\n\nb\nBEN:\n@end\nc") == [(4, 0), (5, 0), (11, 1)]
+  expect places_in("ANNA: a\n@optional 1\n@end") == [(4, 0), (5, 0), (6, 1)]
+}
+
+test "a paragraph's place is the line where its name, or a direction before that, begins" {
+  expect places_in("ANNA:\na\nBEN:\n// note\nb") == [(4, 0), (5, 0), (7, 1)]
+  expect places_in("ANNA:\n\na\nANNA:\nBEN: b") == [(4, 0), (7, 0), (9, 1)]
+  expect places_in("ANNA: a [turn to\nthe desk] BEN: b\n[CAM\n2] ANNA: c")
+    == [(4, 0), (5, 0), (6, 1), (7, 2)]
+}
+
 // Gives each passage's priority, or 0 if it has to stay, and its seconds.
 fn outline(lines: Str) -> List<(Int, Int)> {
   passages_of(lines).map(passage => (passage.optional?.priority else 0, passage.length() / second))

@@ -11,7 +11,10 @@ pub type Segment {
 }
   claim keeps_clips_with_introductions(@passages)
 
-pub data Script { title: Text?, segments: List<Segment> }
+// A line that the programme can be retimed from, and how many of its story's items are above it.
+pub data Place { line: Int, story_line: Int, items_above: Size }
+
+pub data Script { title: Text?, segments: List<Segment>, places: List<Place> }
 
 // The stories' lines have to rise, so that no heading is taken for another's.
 pub fn Segment.new(start: Int, stories: [Draft], deadline: Int, ending: Str) -> Segment {
