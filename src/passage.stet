@@ -29,6 +29,21 @@ pub fn Passage.has_introduced_clip(self) -> Bool {
   @items[words..].any(item => item is :clip(_))
 }
 
+// Words count even at a pace that rounds them down to nothing, since they may introduce a clip.
+fn takes_time(item: Item) -> Bool { item.length() > 0 or item.is_spoken() }
+
+// What's left once its first items are over. If it has begun, the rest has to stay.
+pub fn Passage.rest(self, items_over: Size) -> Passage {
+  require items_over <= @items.size
+
+  has_begun = @items[..items_over].any(takes_time)
+  Passage {
+    heading: @heading,
+    items: @items[items_over..],
+    optional: if has_begun { none } else { @optional },
+  }
+}
+
 pub spec fn has_speech(items: [Item]) -> Bool {
   any item in items { item.is_spoken() }
 }

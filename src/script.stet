@@ -36,3 +36,27 @@ pub fn Segment.new(start: Int, stories: [Draft], deadline: Int, ending: Str) -> 
 
   Segment { start, passages, deadline, ending }
 }
+
+// What's left from partway through the passage at `first`, which is reached at `time`.
+fn Segment.cut(self, first: Size, items_over: Size, time: Int) -> Segment {
+  require first < @passages.size and items_over <= @passages[first].items.size
+
+  var passages: List<Passage> = [@passages[first].rest(items_over)]
+  passages.extend(@passages[first + 1..])
+  Segment { start: time, passages, deadline: @deadline, ending: @ending }
+}
+
+// What's left from a place in one of its stories, which is reached at `time`. A passage that's over
+// is left out, unless the story would then have none.
+pub fn Segment.rest(self, place: Place, time: Int) -> Segment {
+  var first = @passages.find_where(passage => passage.heading.line == place.story_line)
+    else panic("the place is in this segment")
+  var items_over = place.items_above
+  while items_over >= @passages[first].items.size
+      and @passages.get(first + 1)?.heading.line == place.story_line {
+    items_over -= @passages[first].items.size
+    first += 1
+  }
+
+  @cut(first, items_over, time)
+}
