@@ -1,4 +1,4 @@
-// backtime SCRIPT [--prompter FILE [--spell-figures]]
+// backtime SCRIPT [--prompter FILE [--spell-figures]] [--from PLACE --at HH:MM:SS]
 //
 // Reads a marked news script, prints its timing sheet and saves its prompter copy. Only this module
 // reads or writes.
@@ -11,16 +11,24 @@ import ./parser
 import ./plan { Plan, available_time }
 import ./prompter
 import ./report
-import ./script { Script }
+import ./retiming { Retiming }
+import ./script { Segment }
 
 // Times a marked news script, gives each story its latest start, and proposes drops.
 data Options {
   script: cli.FileOrDash,  // the script, or - for standard input
   prompter: cli.File?,     // save the prompter copy, without the drops
   spell_figures: Bool,     // write its figures as words
-} where prompter is not none or not spell_figures, "--spell-figures needs --prompter"
+  from: Text?,             // retime from this story's title or line's number
+  at: Text?,               // when that place is reached
+}
+  where prompter is not none or not spell_figures, "--spell-figures needs --prompter",
+    at is not none or from is none, "--from needs --at",
+    from is not none or at is none, "--at needs --from"
 
-Options is cli.Cli { script as "SCRIPT", prompter as "--prompter FILE" }
+Options is cli.Cli {
+  script as "SCRIPT", prompter as "--prompter FILE", from as "--from PLACE", at as "--at HH:MM:SS"
+}
 
 table Exit    | code: u8 {
   fits        | 0
@@ -59,14 +67,23 @@ fn exit_for(plans: [Plan]) -> Exit {
   if plans.any(plan => plan.outcome is :over(_)) { :overruns } else { :fits }
 }
 
-spec fn covers(plans: [Plan], script: Script) -> Bool {
-  plans.map(plan => plan.segment) == script.segments
+spec fn covers(plans: [Plan], segments: [Segment]) -> Bool {
+  plans.map(plan => plan.segment) == segments
 }
 
 fn run(options: Options) -> Exit {
-  // The sheet, the prompter copy and the exit code come from the same plans, of every segment.
+  // The sheet, the prompter copy and the exit code come from the same plans, of every segment
+  // that's left.
   claim before report.write(_, plans) {
-    any parser.parse(_) returned script { covers(plans, script) }
+    any parser.parse(_) returned script {
+      if options.from is some(from) and options.at is some(at) {
+        any Retiming.new(whole, place, time) returned left {
+          whole == script and place == from and time == at and covers(plans, left.segments)
+        }
+      } else {
+        covers(plans, script.segments)
+      }
+    }
   }
 
   claim before report.write(_, plans) {
@@ -89,7 +106,13 @@ fn run(options: Options) -> Exit {
     fail Failure { exit: :bad_input, message: "line {mistake.line}: {mistake.message}" }
   }
 
-  plans = script.segments.map(segment => Plan(segment))
+  retimed: Retiming? = if options.from is some(from) and options.at is some(at) {
+    Retiming(script, from, at) catch e { fail Failure { exit: :bad_input, message: e.message } }
+  } else {
+    none
+  }
+
+  plans = (retimed?.segments else script.segments).map(segment => Plan(segment))
   if options.prompter is some(output) {
     text = prompter.write(
       script.title,

@@ -328,3 +328,123 @@ test "bad input exits with 2" with scenarios {
     expect run_command("news.txt --spell-figures").exit_code == 2
   })
 }
+
+// ANNA takes a second a word, and BEN one and a half.
+const on_air = """
+  @programme The Six
+  @presenter ANNA 60
+  @presenter BEN 40
+  @start 18:00:00
+  @story Floods
+  ANNA: Good evening. The river is rising.
+  @clip 0:30 Report
+  That was our reporter.
+
+  BEN: One shopkeeper told us why.
+  @optional 2 Shopkeeper
+  @clip 0:12
+  @end
+  @story Prices
+  ANNA: Prices rose again in December.
+  @optional 1 Background
+  They have risen for a year.
+
+  Wages have not.
+  @end
+  @pictures 0:10 Shops
+  Shops were quiet.
+  @end
+  @break 18:01:16 0:44 Adverts
+  @story Weather
+  BEN: Here is the forecast.
+  @clip 0:50
+  @finish 18:03:00
+  """
+
+const at_midnight = """
+  @presenter ANNA 60
+  @start 23:58:00
+  @story Headlines
+  @clip 1:10
+  @break 23:59:00 0:30
+  @story Sport
+  @clip 0:25
+  @story Otters
+  ANNA: And finally, otters are back.
+  @optional 1
+  @clip 0:15
+  @end
+  @story Headlines
+  @clip 0:40
+  @finish 00:01:00
+  """
+
+test "a retimed prompter copy has only what's kept from the place on" with scenarios {
+  with_tool(() => {
+    expect run_command("- --from 8 --at 18:00:39 --prompter out.txt", input: on_air).exit_code == 0
+    expect read_file("out.txt") == """
+      The Six
+
+      == Floods ==
+
+      ANNA: That was our reporter.
+
+      == Prices ==
+
+      ANNA: Prices rose again in December.
+
+      ANNA: They have risen for a year.
+
+      ANNA: Wages have not.
+
+      [PICTURES 0:10.0 Shops]
+
+      ANNA: Shops were quiet.
+
+      [END OF PICTURES]
+
+      == 18:01:16 Break: Adverts ==
+
+      == Weather ==
+
+      BEN: Here is the forecast.
+
+      [CLIP 0:50.0]
+
+      == 18:03:00 Finish ==
+
+      """
+
+    // The story's heading goes if all the rest of it does.
+    expect run_command("- --from 10 --at 18:00:45 --prompter out.txt", input: on_air).exit_code == 0
+    expect read_file("out.txt") is some(text) and text.starts_with("The Six\n\n== Prices ==\n")
+  })
+}
+
+test "an overrun in a segment that's over doesn't affect the exit code" with scenarios {
+  with_tool(() => {
+    expect run_command("-", input: at_midnight).exit_code == 1
+    expect run_command("- --from Sport --at 23:59:30", input: at_midnight).exit_code == 0
+  })
+}
+
+test "a bad place or time names its option, and nothing is written" with scenarios {
+  (script, options, start) = each(
+    (on_air, "--from 22 --at 18:01:05", "backtime: --from: line 22 has to be"),
+    (at_midnight, "--from Headlines --at 23:58:00", "backtime: --from: the stories on lines 3, 13"),
+    (on_air, "--from Sport --at soon", "backtime: --from: no story"),
+    (on_air, "--from Weather --at 18:01:59", "backtime: --at: 18:01:59 isn't"),
+    (on_air, "--from Weather", "backtime: --from needs --at"),
+    (on_air, "--at 18:02:00", "backtime: --at needs --from"),
+
+    // A mistake in the script comes first, even if it's in what's over.
+    ("@oops\n", "--from Sport --at soon", "backtime: line 1: @oops"),
+    (at_midnight.trim_prefix("@presenter ANNA 60"), "--from 14 --at 0:00:01", "backtime: line 9:"),
+  )
+
+  with_tool(() => {
+    result = run_command("- --prompter old.txt {options}", input: script)
+    expect result.exit_code == 2 and result.stdout == "" and result.stderr.starts_with(start)
+    expect read_file("old.txt") == "Yesterday"
+  })
+}

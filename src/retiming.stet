@@ -1,0 +1,63 @@
+// What's left of a programme that's on air, from a place that's reached at a given time.
+import ./clock { show_time }
+import ./script { Place, Script, Segment }
+
+// The message names the option that's at fault.
+pub data Refusal { message: Text }
+
+pub type Retiming {
+  pub readonly place: Place,
+  pub readonly segments: List<Segment>,  // The first begins at the place.
+}
+
+// Lists the lines of the stories that have this title.
+fn story_lines(script: Script, title: Str) -> List<Int> {
+  var lines = List<Int>()
+  for segment in script.segments {
+    for passage in segment.passages {
+      if passage.heading.title == title { lines.push(passage.heading.line) }
+    }
+  }
+
+  lines.dedup()
+  lines
+}
+
+fn find_story(script: Script, title: Str) -> Int {
+  match story_lines(script, title) {
+    [] => fail Refusal { message: "--from: no story is called \"{title}\"" }
+    [line] => line
+    lines => fail Refusal {
+      message: "--from: the stories on lines {lines.map(line => "{line}").join(", ")}"
+        + " are called \"{title}\", so give a line's number",
+    }
+  }
+}
+
+fn find_place(script: Script, name: Str) -> Place {
+  is_number = not name.is_empty() and name.bytes.all(byte => byte.is_digit())
+  line: Int? = if is_number { name.to_int() } else { find_story(script, name) }
+  script.places.first_where(place => place.line == line) else fail Refusal {
+    message: "--from: line {name} has to be a @story, @optional, @clip or @pictures,"
+      + " or a paragraph's first line, and not inside pictures",
+  }
+}
+
+fn find_time(text: Str, start: Int) -> Int {
+  time_of_day = clock.parse_time(text) else fail Refusal { message: "--at: expected HH:MM:SS" }
+  clock.next_time(time_of_day, start)
+    else fail Refusal { message: "--at: {text} isn't in the twelve hours from {show_time(start)}" }
+}
+
+// Takes the values of --from and --at.
+pub fn Retiming.new(script: Script, from: Str, at: Str) -> Retiming {
+  place = find_place(script, from)
+  current = script.segments.find_where(segment => {
+    segment.passages.any(passage => passage.heading.line == place.story_line)
+  }) else panic("a place is in a story")
+
+  segment = script.segments[current]
+  var segments: List<Segment> = [segment.rest(place, find_time(at, segment.start))]
+  segments.extend(script.segments[current + 1..])
+  Retiming { place, segments }
+}
