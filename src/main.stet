@@ -74,7 +74,7 @@ spec fn covers(plans: [Plan], segments: [Segment]) -> Bool {
 fn run(options: Options) -> Exit {
   // The sheet, the prompter copy and the exit code come from the same plans, of every segment
   // that's left.
-  claim before report.write(_, plans) {
+  claim before report.write(_, plans, _) {
     any parser.parse(_) returned script {
       if options.from is some(from) and options.at is some(at) {
         any Retiming.new(whole, place, time) returned left {
@@ -86,12 +86,12 @@ fn run(options: Options) -> Exit {
     }
   }
 
-  claim before report.write(_, plans) {
+  claim before report.write(_, plans, _) {
     every prompter.write(_, prompted, _) returned _ { prompted == plans }
   }
 
   claim if succeeds {
-    any report.write(_, plans) returned _ { result == exit_for(plans) }
+    any report.write(_, plans, _) returned _ { result == exit_for(plans) }
   }
 
   claim if succeeds and options.prompter is not none {
@@ -124,7 +124,7 @@ fn run(options: Options) -> Exit {
     }
   }
 
-  io.write_stdout(report.write(script.title, plans)) catch e {
+  io.write_stdout(report.write(script.title, plans, retimed)) catch e {
     fail Failure { exit: :lost_output, message: "the timing sheet is incomplete: {e.unquoted()}" }
   }
 

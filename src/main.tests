@@ -379,6 +379,33 @@ const at_midnight = """
   @finish 00:01:00
   """
 
+// Takes the first section of the sheet. The one after the break is planned as it was before.
+fn retimed_sheet(section: Str) -> Text {
+  weather = """
+    18:02:00 to 18:03:00 (Finish)
+    Story    Written    Kept  Latest start  If uncut       Due
+    Weather   0:56.0  0:56.0      18:02:04  18:02:04  18:02:00
+    Fits, with 4 seconds to fill.
+    """
+  "The Six\n\n{section}\n\n{weather}\n"
+}
+
+test "a clip whose introduction has been read stays, even if that means an overrun" with scenarios {
+  section = """
+    18:00:52 to 18:01:16 (Break: Adverts)
+    Story          Written    Kept  Latest start  If uncut       Due
+    Floods (rest)   0:12.0  0:12.0      18:00:49  18:00:40  18:00:52
+    Prices          0:24.0  0:15.0      18:01:01  18:00:52  18:01:04
+    As written it's 12 seconds over. Drop:
+      priority 1, line 16, saves 0:09.0 - Prices: Background
+    OVERRUN of 3 seconds.
+    """
+  with_tool(() => {
+    expect run_command("- --from 11 --at 18:00:52", input: on_air)
+      == CommandResult { exit_code: 1, stdout: retimed_sheet(section) }
+  })
+}
+
 test "a retimed prompter copy has only what's kept from the place on" with scenarios {
   with_tool(() => {
     expect run_command("- --from 8 --at 18:00:39 --prompter out.txt", input: on_air).exit_code == 0

@@ -124,3 +124,17 @@ pub fn Plan.new(segment: Segment) -> Plan {
     uncut_outcome: outcome_of(lengths.sum(), segment.deadline - segment.start),
   }
 }
+
+// The second in which each passage is reached. What rounding took off the paragraphs is put back,
+// or three thirds of a second would fall short of a whole one.
+pub fn Plan.due_times(self) -> List<Int> {
+  var times = List<Int>(), time = @segment.start
+  for at, slot in @slots {
+    times.push(time - time.floor_mod(second))
+    if not slot.is_dropped {
+      time += slot.length + @segment.passages[at].items.sum(item => item.rounding())
+    }
+  }
+
+  times
+}

@@ -10,6 +10,11 @@ test "fractions of a second don't build up" {
   expect plan.latest_starts.map(start => start / second) == [8, 8, 8, 9, 9, 9]
 }
 
+test "a story is due in the second that it's reached, however the thirds before it were rounded" {
+  story = each("@story S\nA: word\n", "@story S\n@pictures 0:00\nA: word\n@end\n")
+  expect plan_for(story.repeat(7)).due_times().map(time => time / second) == [0, 0, 0, 1, 1, 1, 2]
+}
+
 test "thirds of a second that fit exactly aren't an overrun" {
   expect plan_for("@story S\n{"A: word\n".repeat(30)}").outcome == :on_time
   expect plan_for("@story S\n{"A: word\n".repeat(31)}").outcome == :over(1)

@@ -3,12 +3,15 @@ import unicode
 import ./clock { Length, show_length, show_time }
 import ./plan { Outcome, Plan }
 import ./passage { Optional, Passage, Priority }
+import ./retiming { Retiming }
 
-fn story_row(plan: Plan, first: Size, end: Size) -> List<Text> {
+fn story_row(plan: Plan, first: Size, end: Size, retimed: Retiming?) -> List<Text> {
+  heading = plan.segment.passages[first].heading
+  is_rest = retimed is some(left) and heading.line < left.place.line
   slots = plan.slots[first..end]
   is_dropped = slots.all(slot => slot.is_dropped)
   [
-    plan.segment.passages[first].heading.title,
+    if is_rest { "{heading.title} (rest)" } else { heading.title },
     show_length(slots.sum(slot => slot.length)),
     if is_dropped { "dropped" } else { show_length(slots.sum(slot => slot.airtime())) },
     show_time(plan.latest_starts[first]),
@@ -16,14 +19,18 @@ fn story_row(plan: Plan, first: Size, end: Size) -> List<Text> {
   ]
 }
 
-fn story_table(plan: Plan) -> Text {
+fn story_table(plan: Plan, retimed: Retiming?) -> Text {
+  due_times: List<Int>? = if retimed is none { none } else { plan.due_times() }
   var rows: List<List<Text>> = [["Story", "Written", "Kept", "Latest start", "If uncut"]], first = 0
+  if due_times is not none { rows[0].push("Due") }
   for passages in plan.segment.passages.chunks_by(passage => passage.heading.line) {
-    rows.push(story_row(plan, first, first + passages.size))
+    var row = story_row(plan, first, first + passages.size, retimed)
+    if due_times is some(times) { row.push(show_time(times[first])) }
+    rows.push(row)
     first += passages.size
   }
 
-  unicode.format_table(rows, [:left, :right, :right, :right, :right])
+  unicode.format_table(rows, [:left, :right, :right, :right, :right, :right])
 }
 
 fn describe_drop(passage: Passage, optional: Optional, saving: Length) -> Text {
@@ -60,13 +67,13 @@ fn describe(outcome: Outcome) -> Text {
 
 fn count_seconds(seconds: Int) -> Text { seconds.with_noun("second", "seconds") }
 
-fn segment_report(plan: Plan) -> Text {
+fn segment_report(plan: Plan, retimed: Retiming?) -> Text {
   segment = plan.segment
   "{show_time(segment.start)} to {show_time(segment.deadline)} ({segment.ending})\n"
-    + "{story_table(plan)}{drop_list(plan)}{describe(plan.outcome)}\n"
+    + "{story_table(plan, retimed)}{drop_list(plan)}{describe(plan.outcome)}\n"
 }
 
-pub fn write(title: Text?, plans: [Plan]) -> Text {
-  sections = plans.map(segment_report).join("\n")
+pub fn write(title: Text?, plans: [Plan], retimed: Retiming? = none) -> Text {
+  sections = plans.map(plan => segment_report(plan, retimed)).join("\n")
   if title is some(text) { "{text}\n\n{sections}" } else { sections }
 }

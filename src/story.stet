@@ -42,6 +42,15 @@ pub fn Item.length(self) -> Length {
   }
 }
 
+// The most that its length can be short by, since each paragraph's is rounded down.
+pub fn Item.rounding(self) -> Length {
+  match self {
+    :live(_) => 1
+    :pictures(pictures) => pictures.paragraphs.size
+    :clip(_) => 0
+  }
+}
+
 fn Paragraph.is_spoken(self) -> Bool { self is :speech(speech) and speech.has_words }
 
 // Only what's spoken can introduce a clip.
