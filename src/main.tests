@@ -406,6 +406,84 @@ test "a clip whose introduction has been read stays, even if that means an overr
   })
 }
 
+test "drops are chosen afresh, and the changes from the plan are listed" with scenarios {
+  section = """
+    18:00:39 to 18:01:16 (Break: Adverts)
+    Story          Written    Kept  Latest start  If uncut       Due
+    Floods (rest)   0:23.5  0:04.0      18:00:48  18:00:28  18:00:39
+    Prices          0:24.0  0:24.0      18:00:52  18:00:52  18:00:43
+    As written it's 11 seconds over. Drop:
+      priority 2, line 11, saves 0:19.5 - Floods: Shopkeeper (clip and introduction)
+    Changes from the plan:
+      now out, line 11 - Floods: Shopkeeper
+      back in, line 16 - Prices: Background
+    Fits, with 9 seconds to fill.
+    """
+  with_tool(() => {
+    expect run_command("- --from 8 --at 18:00:39", input: on_air)
+      == CommandResult { stdout: retimed_sheet(section) }
+  })
+}
+
+test "a dropped passage comes back if there's now room for it" with scenarios {
+  section = """
+    18:00:50 to 18:01:16 (Break: Adverts)
+    Story   Written    Kept  Latest start  If uncut       Due
+    Prices   0:24.0  0:24.0      18:00:52  18:00:52  18:00:50
+    Changes from the plan:
+      back in, line 16 - Prices: Background
+    Fits, with 2 seconds to fill.
+    """
+  with_tool(() => {
+    expect run_command("- --from Prices --at 18:00:50", input: on_air)
+      == CommandResult { stdout: retimed_sheet(section) }
+  })
+}
+
+test "a passage that has begun stays, though the fixed end has passed" with scenarios {
+  section = """
+    18:01:20 to 18:01:16 (Break: Adverts)
+    Story          Written    Kept  Latest start  If uncut       Due
+    Prices (rest)   0:13.0  0:13.0      18:01:03  18:01:03  18:01:20
+    Changes from the plan:
+      back in, line 16 - Prices: Background
+    OVERRUN of 17 seconds.
+    """
+  with_tool(() => {
+    expect run_command("- --from 19 --at 18:01:20", input: on_air)
+      == CommandResult { exit_code: 1, stdout: retimed_sheet(section) }
+  })
+}
+
+test "a programme is retimed after midnight, without what's over" with scenarios {
+  section = """
+    00:00:01 to 00:01:00 (Finish)
+    Story      Written     Kept  Latest start  If uncut       Due
+    Otters      0:20.0  dropped      00:00:20  00:00:00  00:00:01
+    Headlines   0:40.0   0:40.0      00:00:20  00:00:20  00:00:01
+    As written it's 1 second over. Drop:
+      priority 1, line 10, saves 0:20.0 - Otters (clip and introduction)
+    Changes from the plan:
+      now out, line 10 - Otters
+    Fits, with 19 seconds to fill.
+    """
+  with_tool(() => {
+    expect run_command("- --from Otters --at 00:00:01", input: at_midnight)
+      == CommandResult { stdout: "{section}\n" }
+  })
+}
+
+test "a passage is only back in if something of it is left" with scenarios {
+  script = minute_of("@story S\n@optional 1\n@clip 2:00\n[CAM 1]\n@end\n@optional 2\n@end")
+  with_tool(() => {
+    expect run_command("- --from 7 --at 18:00:59", input: script).stdout
+      .contains("Changes from the plan:\n  back in, line 5 - S\nFits")
+    expect run_command("- --from 9 --at 18:00:59", input: script).stdout.ends_with(
+      "S (rest)   0:00.0  0:00.0      18:01:00  18:01:00  18:00:59\nFits, with 1 second to fill.\n"
+    )
+  })
+}
+
 test "a retimed prompter copy has only what's kept from the place on" with scenarios {
   with_tool(() => {
     expect run_command("- --from 8 --at 18:00:39 --prompter out.txt", input: on_air).exit_code == 0

@@ -3,7 +3,7 @@ import unicode
 import ./clock { Length, show_length, show_time }
 import ./plan { Outcome, Plan }
 import ./passage { Optional, Passage, Priority }
-import ./retiming { Retiming }
+import ./retiming { Change, Retiming }
 
 fn story_row(plan: Plan, first: Size, end: Size, retimed: Retiming?) -> List<Text> {
   heading = plan.segment.passages[first].heading
@@ -33,13 +33,16 @@ fn story_table(plan: Plan, retimed: Retiming?) -> Text {
   unicode.format_table(rows, [:left, :right, :right, :right, :right, :right])
 }
 
-fn describe_drop(passage: Passage, optional: Optional, saving: Length) -> Text {
+fn passage_name(passage: Passage, optional: Optional) -> Text {
   label = if optional.label.is_empty() { "" } else { ": {optional.label}" }
+  "{passage.heading.title}{label}"
+}
 
+fn describe_drop(passage: Passage, optional: Optional, saving: Length) -> Text {
   // An introduction may be above the marked line, so the sheet says that it goes too.
   note = if passage.has_introduced_clip() { " (clip and introduction)" } else { "" }
   "  priority {optional.priority}, line {optional.line}, saves {show_length(saving)}"
-    + " - {passage.heading.title}{label}{note}\n"
+    + " - {passage_name(passage, optional)}{note}\n"
 }
 
 // Lists the drops by priority, and then in the script's order.
@@ -57,6 +60,17 @@ fn drop_list(plan: Plan) -> Text {
     + drops.sorted_by(drop => drop.0).map(drop => drop.1).join("")
 }
 
+fn describe_change(change: Change) -> Text {
+  optional = change.passage.optional else panic("only an optional passage is ever dropped")
+  fate = if change.is_dropped { "now out" } else { "back in" }
+  "  {fate}, line {optional.line} - {passage_name(change.passage, optional)}\n"
+}
+
+fn change_list(changes: [Change]) -> Text {
+  if changes.is_empty() { return "" }
+  "Changes from the plan:\n" + changes.map(describe_change).join("")
+}
+
 fn describe(outcome: Outcome) -> Text {
   match outcome {
     :over(seconds) => "OVERRUN of {count_seconds(seconds)}."
@@ -67,13 +81,21 @@ fn describe(outcome: Outcome) -> Text {
 
 fn count_seconds(seconds: Int) -> Text { seconds.with_noun("second", "seconds") }
 
-fn segment_report(plan: Plan, retimed: Retiming?) -> Text {
+fn segment_report(plan: Plan, retimed: Retiming?, changes: [Change]) -> Text {
   segment = plan.segment
   "{show_time(segment.start)} to {show_time(segment.deadline)} ({segment.ending})\n"
-    + "{story_table(plan, retimed)}{drop_list(plan)}{describe(plan.outcome)}\n"
+    + "{story_table(plan, retimed)}{drop_list(plan)}{change_list(changes)}{describe(plan.outcome)}\n"
 }
 
 pub fn write(title: Text?, plans: [Plan], retimed: Retiming? = none) -> Text {
-  sections = plans.map(plan => segment_report(plan, retimed)).join("\n")
+  var sections = ""
+  for at, plan in plans {
+    if at > 0 { sections.add("\n") }
+
+    // Later segments are planned as before.
+    changes: List<Change> = if at == 0 and retimed is some(left) { left.changes(plan) } else { [] }
+    sections.add(segment_report(plan, retimed, changes))
+  }
+
   if title is some(text) { "{text}\n\n{sections}" } else { sections }
 }

@@ -1,5 +1,7 @@
 // What's left of a programme that's on air, from a place that's reached at a given time.
 import ./clock { show_time }
+import ./passage { Passage }
+import ./plan { Plan }
 import ./script { Place, Script, Segment }
 
 // The message names the option that's at fault.
@@ -8,7 +10,11 @@ pub data Refusal { message: Text }
 pub type Retiming {
   pub readonly place: Place,
   pub readonly segments: List<Segment>,  // The first begins at the place.
+  held: Plan,                            // The gallery's plan for the whole of that segment.
 }
+
+// A passage, as the script marks it, whose fate isn't the one in the gallery's plan.
+pub data Change { passage: Passage, is_dropped: Bool }
 
 // Lists the lines of the stories that have this title.
 fn story_lines(script: Script, title: Str) -> List<Int> {
@@ -59,5 +65,22 @@ pub fn Retiming.new(script: Script, from: Str, at: Str) -> Retiming {
   segment = script.segments[current]
   var segments: List<Segment> = [segment.rest(place, find_time(at, segment.start))]
   segments.extend(script.segments[current + 1..])
-  Retiming { place, segments }
+  Retiming { place, segments, held: Plan(segment) }
+}
+
+// Takes the plan for the first segment that's left, whose passages are the last of the held plan's.
+pub fn Retiming.changes(self, plan: Plan) -> List<Change> {
+  over = @held.slots.size - plan.slots.size
+  var changes = List<Change>()
+  for at, slot in plan.slots {
+    has_something_left = not plan.segment.passages[at].items.is_empty()
+    if has_something_left and slot.is_dropped != @held.slots[over + at].is_dropped {
+      changes.push(Change {
+        passage: @held.segment.passages[over + at],
+        is_dropped: slot.is_dropped,
+      })
+    }
+  }
+
+  changes
 }
