@@ -553,3 +553,20 @@ test "a bad place or time names its option, and nothing is written" with scenari
     expect read_file("old.txt") == "Yesterday"
   })
 }
+
+test "a retimed run's exit code, sheet and saved copy match the model's" (
+  generated: Bulletin,
+  pick: Size,
+  share: u8,
+) with scenarios {
+  whole = Model(generated)
+  places = whole.places()
+  if places.is_empty() { return }
+  line = places[pick % places.size]
+  (at, model) = whole.retimed(line, share)
+  with_tool(() => {
+    expect run_command("- --prompter old.txt --from {line} --at {at}", input: model.source())
+      == CommandResult { exit_code: if model.overruns { 1 } else { 0 }, stdout: model.sheet }
+    expect read_file("old.txt") == model.prompter_copy()
+  })
+}

@@ -5,6 +5,7 @@ import ./parser
 import ./plan { Plan }
 import ./prompter
 import ./report
+import ./retiming { Retiming }
 
 const ticks_a_second = 21
 
@@ -159,34 +160,58 @@ fn model_verdict(spare: Int) -> Text {
 // Neighbouring stories share a title, and still have to be told apart.
 fn story_title(at: Int) -> Text { "Story {at / 2}" }
 
-fn model_table(stories: [List<Placed>], drops: [Mark], deadline: Int) -> Text {
-  var rows: List<List<Text>> = [["Story", "Written", "Kept", "Latest start", "If uncut"]]
-  for at, story in stories {
-    kept = without(story, drops)
-    rest = stories[at..].flat_map(parts => parts)
+// A story, with the line of its @story.
+type PlacedStory { title: Text, line: Int, parts: List<Placed> }
+
+// What's on air between two times. It has a place if it's on a retimed sheet.
+type Section {
+  stories: List<PlacedStory>,
+  start: Int,
+  deadline: Int,
+  ending: Text,
+  place: Int? = none,
+}
+
+fn parts_of(stories: [PlacedStory]) -> List<Placed> { stories.flat_map(story => story.parts) }
+
+fn Section.drops(self) -> List<Mark> { model_drops(parts_of(@stories), @deadline - @start) }
+
+fn model_table(section: Section, drops: [Mark]) -> Text {
+  var rows: List<List<Text>> = [["Story", "Written", "Kept", "Latest start", "If uncut", "Due"]]
+  for at, story in section.stories {
+    kept = without(story.parts, drops)
+    rest = parts_of(section.stories[at..])
     rows.push([
-      story_title(at),
-      model_length(length_of(story)),
-      if kept.is_empty() and not story.is_empty() {
+      story.title + if section.place is some(line) and line > story.line { " (rest)" } else { "" },
+      model_length(length_of(story.parts)),
+      if kept.is_empty() and not story.parts.is_empty() {
         "dropped"
       } else {
         model_length(length_of(kept))
       },
-      model_time(deadline - length_of(without(rest, drops))),
-      model_time(deadline - length_of(rest)),
+      model_time(section.deadline - length_of(without(rest, drops))),
+      model_time(section.deadline - length_of(rest)),
+      model_time(section.start + length_of(without(parts_of(section.stories[..at]), drops))),
     ])
   }
 
-  unicode.format_table(rows, [:left, :right, :right, :right, :right])
+  if section.place is none {
+    for edit row in rows { row.truncate(5) }
+  }
+
+  unicode.format_table(rows, [:left, :right, :right, :right, :right, :right])
 }
 
-fn model_drop_line(stories: [List<Placed>], mark: Mark) -> Text {
-  story =
-    stories.find_where(parts => not marked_with(parts, mark).is_empty()) else panic("no story")
-  parts = marked_with(stories[story], mark)
+fn model_name(stories: [PlacedStory], mark: Mark) -> Text {
+  story = stories.first_where(story => not marked_with(story.parts, mark).is_empty())
+    else panic("no story")
+  if mark.label.is_empty() { story.title } else { "{story.title}: {mark.label}" }
+}
+
+fn model_drop_line(stories: [PlacedStory], mark: Mark) -> Text {
+  parts = marked_with(parts_of(stories), mark)
   var line = "  priority {mark.rank}, line {mark.line}, saves {model_length(length_of(parts))}"
-  line.add(" - {story_title(story)}")
-  if not mark.label.is_empty() { line.add(": {mark.label}") }
+  line.add(" - {model_name(stories, mark)}")
   if parts.find_last_where(placed => placed.part is :clip(_)) is some(clip)
       and parts[..clip].any(placed => placed.part.is_spoken()) {
     line.add(" (clip and introduction)")
@@ -201,6 +226,7 @@ pub type Model {
   pub readonly sheet: Text = "News\n",
   blocks: List<Text> = ["News"],
   pub readonly overruns: Bool = false,
+  sections: List<Section> = [],
 
   // A clip that should be refused is left out of the script, and ends one of these instead.
   refused: List<List<Text>> = [],
@@ -238,34 +264,47 @@ fn Model.write_story(edit self, title: Str, parts: Story) -> List<Placed> {
   story
 }
 
-// Returns the stretch's fixed time.
-fn Model.add_stretch(edit self, stretch: Stretch, start: Int, ending: Str) -> Int {
-  var stories = List<List<Placed>>()
-  for at, story in stretch.stories { stories.push(@write_story(story_title(at), story)) }
-  parts = stories.flat_map(story => story)
-  available = length_of(parts) * stretch.share / 200 / ticks_a_second * ticks_a_second
-  deadline = start + available
-  drops = model_drops(parts, available)
+fn Model.add_section(edit self, section: Section, changes: Str = "") {
+  (parts, drops) = (parts_of(section.stories), section.drops())
+  available = section.deadline - section.start
   spare = available - length_of(without(parts, drops))
   if spare < 0 { @overruns = true }
 
-  @sheet.add("\n{model_time(start)} to {model_time(deadline)} ({ending})\n")
-  @sheet.add(model_table(stories, drops, deadline))
+  @sheet.add("\n{model_time(section.start)} to {model_time(section.deadline)} ({section.ending})\n")
+  @sheet.add(model_table(section, drops))
   if not drops.is_empty() {
     @sheet.add("As written it's {model_seconds(available - length_of(parts))} over. Drop:\n")
   }
 
-  for mark in drops { @sheet.add(model_drop_line(stories, mark)) }
+  for mark in drops { @sheet.add(model_drop_line(section.stories, mark)) }
+  if not changes.is_empty() { @sheet.add("Changes from the plan:\n{changes}") }
   @sheet.add("{model_verdict(spare)}\n")
 
-  for at, story in stories {
-    kept = without(story, drops)
-    if story.is_empty() or not kept.is_empty() { @blocks.push("== {story_title(at)} ==") }
+  for story in section.stories {
+    kept = without(story.parts, drops)
+    if story.parts.is_empty() or not kept.is_empty() { @blocks.push("== {story.title} ==") }
     @blocks.append(kept.flat_map(placed => placed.prompter_blocks()))
   }
 
-  @blocks.push("== {model_time(deadline)} {ending} ==")
-  deadline
+  @blocks.push("== {model_time(section.deadline)} {section.ending} ==")
+  @sections.push(section)
+}
+
+// Returns the stretch's fixed time.
+fn Model.add_stretch(edit self, stretch: Stretch, start: Int, ending: Str) -> Int {
+  var stories = List<PlacedStory>()
+  for at, story in stretch.stories {
+    line = @lines.size + 1
+    stories.push(PlacedStory {
+      title: story_title(at),
+      line,
+      parts: @write_story(story_title(at), story),
+    })
+  }
+
+  available = length_of(parts_of(stories)) * stretch.share / 200 / ticks_a_second * ticks_a_second
+  @add_section(Section { stories, start, deadline: start + available, ending })
+  start + available
 }
 
 pub fn Model.new(bulletin: Bulletin) -> Model {
@@ -283,6 +322,59 @@ pub fn Model.new(bulletin: Bulletin) -> Model {
   }
 
   model
+}
+
+// The lines that it can be retimed from.
+pub fn Model.places(self) -> List<Int> {
+  parts = @sections.flat_map(section => parts_of(section.stories))
+  List.filled_by(@lines.size, at => at + 1).filter(line => {
+    @lines[line - 1].cut(' ').0 is "@story" | "@optional"
+      or parts.any(placed => placed.line == line)
+  })
+}
+
+// Leaves out what's above the place, and takes the mark off a passage that has begun.
+fn Section.left_from(self, place: Int, start: Int) -> Section {
+  current = @stories.find_last_where(story => story.line <= place) else panic("no story")
+  begun = parts_of(@stories)
+    .filter(placed => placed.line < place and placed.part.length(ticks_a_second) > 0)
+    .filter_map(placed => placed.mark)
+  var stories = copy @stories[current..]
+  stories[0].parts.retain(placed => placed.line >= place)
+  for edit placed in stories[0].parts {
+    if placed.mark is some(mark) and begun.has(mark) { placed.mark = none }
+  }
+
+  Section { ..self, stories, start, place }
+}
+
+fn model_changes(whole: Section, left: Section, place: Int) -> Text {
+  var marks =
+    parts_of(whole.stories).filter(placed => placed.line >= place).filter_map(placed => placed.mark)
+  marks.dedup()
+  (before, now) = (whole.drops(), left.drops())
+  marks
+    .filter(mark => now.has(mark) != before.has(mark))
+    .map(mark => {
+      fate = if now.has(mark) { "now out" } else { "back in" }
+      "  {fate}, line {mark.line} - {model_name(whole.stories, mark)}\n"
+    })
+    .join("")
+}
+
+// Returns a value for --at, and all that should come of it. The share sets the time, from the
+// segment's start to a little past its end.
+pub fn Model.retimed(self, place: Int, share: u8) -> (Text, Model) {
+  current = @sections.find_last_where(section => section.stories.any(story => story.line <= place))
+    else panic("no story")
+  whole = @sections[current]
+  seconds = ((whole.deadline - whole.start) / ticks_a_second + 1) * share / 200
+  left = whole.left_from(place, whole.start + seconds * ticks_a_second)
+
+  var model = Model { lines: @lines }
+  model.add_section(left, model_changes(whole, left, place))
+  for later in @sections[current + 1..] { model.add_section(Section { ..later, place }) }
+  (model_time(left.start), model)
 }
 
 fn compare_with_model(bulletin: Bulletin) {
@@ -304,6 +396,29 @@ fn compare_with_model(bulletin: Bulletin) {
 
 test "the timing sheet and the prompter copy match a plain model" (bulletin: Bulletin) {
   compare_with_model(bulletin)
+}
+
+fn compare_retimings_with_model(bulletin: Bulletin, share: u8) {
+  whole = Model(bulletin)
+  script = parser.parse(whole.source())
+  places = whole.places()
+  for line in 0..=whole.lines.size + 1 {
+    if not places.has(line) {
+      expect not script.places.any(place => place.line == line)
+      continue
+    }
+
+    (at, model) = whole.retimed(line, share)
+    retimed = Retiming(script, "{line}", at)
+    plans = retimed.segments.map(segment => Plan(segment))
+    expect report.write(script.title, plans, retimed) == model.sheet
+    expect prompter.write(script.title, plans, :as_written) == model.prompter_copy()
+  }
+}
+
+test "retiming from every line matches a plain model" (bulletin: Bulletin, share: u8) {
+  set_time_limit(120s)
+  compare_retimings_with_model(bulletin, share)
 }
 
 test "what can't be seen at the start of a line changes nothing" (bulletin: Bulletin) {
@@ -343,6 +458,21 @@ test "every story of three parts and a clip matches the model" {
   compare_with_model(Bulletin { start: 0, stretches: [stretch] })
 }
 
+test "every story of two parts and a clip matches the model when it's retimed" {
+  set_time_limit(120s)
+  last = (Part.clip(2), each(Marking.required, :optional(1, false), :as_before))
+  next: Story = [(:talk(:ben, 0), :optional(1, true))]
+  stretch = Stretch {
+    stories: [[any_part(), any_part(), last], next],
+    share: 150,
+    break_seconds: 0,
+  }
+
+  for share in [0, 100, 255] {
+    compare_retimings_with_model(Bulletin { start: 0, stretches: [stretch] }, u8(share))
+  }
+}
+
 const any_lines = [
   "@story S",
   "@clip 0:09",
@@ -359,11 +489,19 @@ const any_lines = [
   "]",
 ]
 
-test "any lines are either refused or timed, without a panic" (choices: List<u8>, noise: Text) {
+test "any lines are either refused or timed, without a panic" (
+  choices: List<u8>,
+  noise: Text,
+  pick: Size,
+) {
   middle = choices.map(choice => any_lines[Int(choice) % any_lines.size]).join("\n")
   source = "@presenter A 9\n@start 0:00:00\n@story S\nA: {noise}\n{middle}\n@finish 0:00:09"
   script = parser.parse(source) catch _ { return }
   plans = script.segments.map(segment => Plan(segment))
   expect report.write(none, plans).contains("(Finish)")
   expect prompter.write(none, plans, :in_words).ends_with("== 00:00:09 Finish ==\n")
+
+  retimed = Retiming(script, "{script.places[pick % script.places.size].line}", "0:00:07")
+  expect report.write(none, retimed.segments.map(segment => Plan(segment)), retimed)
+    .starts_with("00:00:07 to ")
 }
