@@ -473,6 +473,14 @@ test "every story of two parts and a clip matches the model when it's retimed" {
   }
 }
 
+// Generated stories seldom add up to a whole second from fractions.
+test "stories that run to thirds of a second are due when the model says" {
+  var stories = List<Story>()
+  for _ in 0..4 { stories.push([(:talk(:anna, each(0, 1, 2)), :required)]) }
+  stretch = Stretch { stories, share: 255, break_seconds: 0 }
+  compare_retimings_with_model(Bulletin { start: 0, stretches: [stretch] }, 0)
+}
+
 const any_lines = [
   "@story S",
   "@clip 0:09",
