@@ -35,13 +35,18 @@ fn takes_time(item: Item) -> Bool { item.length() > 0 or item.is_spoken() }
 // What's left once its first items are over. If it has begun, the rest has to stay.
 pub fn Passage.rest(self, items_over: Size) -> Passage {
   require items_over <= @items.size
+  claim result.heading == @heading and result.items == @items[items_over..]
+  claim result.optional == if has_begun(@items[..items_over]) { none } else { @optional }
 
-  has_begun = @items[..items_over].any(takes_time)
   Passage {
     heading: @heading,
     items: @items[items_over..],
-    optional: if has_begun { none } else { @optional },
+    optional: if @items[..items_over].any(takes_time) { none } else { @optional },
   }
+}
+
+pub spec fn has_begun(items_over: [Item]) -> Bool {
+  any item in items_over { item.length() > 0 or item.is_spoken() }
 }
 
 pub spec fn has_speech(items: [Item]) -> Bool {

@@ -125,9 +125,23 @@ pub fn Plan.new(segment: Segment) -> Plan {
   }
 }
 
+spec fn kept_rounding(plan: Plan, end: Int) -> Int {
+  range_list(0, min(end, plan.slots.size)).sum(at => if plan.slots[at].is_dropped {
+    0
+  } else {
+    plan.segment.passages[at].items.sum(item => item.rounding())
+  })
+}
+
 // The second in which each passage is reached. What rounding took off the paragraphs is put back,
 // or three thirds of a second would fall short of a whole one.
 pub fn Plan.due_times(self) -> List<Int> {
+  claim result.size == @slots.size
+  claim every at in 0..result.size {
+    reached = @segment.start + kept_time(@slots[..at]) + kept_rounding(self, at)
+    result[at].floor_mod(1_000_000) == 0 and result[at] <= reached < result[at] + 1_000_000
+  }
+
   var times = List<Int>(), time = @segment.start
   for at, slot in @slots {
     times.push(time - time.floor_mod(second))

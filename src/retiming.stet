@@ -1,8 +1,8 @@
 // What's left of a programme that's on air, from a place that's reached at a given time.
 import ./clock { show_time }
-import ./passage { Passage }
+import ./passage { Passage, has_speech, leads_into, leads_straight_into }
 import ./plan { Plan }
-import ./script { Place, Script, Segment }
+import ./script { Place, Script, Segment, is_left_from }
 
 // The message names the option that's at fault.
 pub data Refusal { message: Text }
@@ -57,6 +57,14 @@ fn find_time(text: Str, start: Int) -> Int {
 
 // Takes the values of --from and --at.
 pub fn Retiming.new(script: Script, from: Str, at: Str) -> Retiming {
+  claim if succeeds {
+    current = script.segments.size - result.segments.size
+    0 <= current < script.segments.size
+      and script.places.has(result.place)
+      and is_left_from(result.segments[0], script.segments[current], result.place)
+      and result.segments[1..] == script.segments[current + 1..]
+  }
+
   place = find_place(script, from)
   current = script.segments.find_where(segment => {
     segment.passages.any(passage => passage.heading.line == place.story_line)
@@ -83,4 +91,42 @@ pub fn Retiming.changes(self, plan: Plan) -> List<Change> {
   }
 
   changes
+}
+
+// A passage is only dropped if none of it has been on air, and so all of its time is saved.
+pub proof fn nothing_is_cut_off(whole: Segment, left: Segment, place: Place) {
+  require is_left_from(left, whole, place)
+
+  spec first = whole.passages.size - left.passages.size
+  claim if Plan(left) returns plan {
+    every at in 0..plan.slots.size {
+      if plan.slots[at].is_dropped {
+        whole.passages[first + at].optional is not none
+          and plan.slots[at].length == whole.passages[first + at].length()
+      }
+    }
+  }
+
+  prove if left.passages[0].optional is not none {
+    left.passages[0].length() == whole.passages[first].length()
+  }
+}
+
+// The first clip after an introduction that has been read is played, whether or not they share a
+// passage.
+pub proof fn a_clip_that_was_introduced_is_played(whole: Segment, left: Segment, place: Place) {
+  require is_left_from(left, whole, place)
+
+  spec first = whole.passages.size - left.passages.size
+  spec items_over = whole.passages[first].items.size - left.passages[0].items.size
+  claim if Plan(left) returns plan {
+    (if has_speech(whole.passages[first].items[..items_over]) { not plan.slots[0].is_dropped })
+      and every words in 0..=first {
+        every clip in first..whole.passages.size {
+          if leads_straight_into(whole.passages, words, clip) {
+            not plan.slots[clip - first].is_dropped
+          }
+        }
+      }
+  }
 }

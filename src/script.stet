@@ -1,6 +1,8 @@
 // A whole script, once it has been read.
 import ./draft { Draft }
-import ./passage { Passage, keeps_clips_with_introductions, leads_into, leads_straight_into }
+import ./passage {
+  Passage, has_begun, keeps_clips_with_introductions, leads_into, leads_straight_into,
+}
 
 // What's on air between two fixed times. It ends with a break, or with the finish.
 pub type Segment {
@@ -40,15 +42,38 @@ pub fn Segment.new(start: Int, stories: [Draft], deadline: Int, ending: Str) -> 
 // What's left from partway through the passage at `first`, which is reached at `time`.
 fn Segment.cut(self, first: Size, items_over: Size, time: Int) -> Segment {
   require first < @passages.size and items_over <= @passages[first].items.size
+  claim result.start == time and result.deadline == @deadline and result.ending == @ending
+  claim result.passages == [@passages[first].rest(items_over)] + @passages[first + 1..]
 
   var passages: List<Passage> = [@passages[first].rest(items_over)]
   passages.extend(@passages[first + 1..])
   Segment { start: time, passages, deadline: @deadline, ending: @ending }
 }
 
+// Says that `left` has the passages of `whole` without the earlier stories, and without the items
+// of the place's story that are above it. Only the first passage can have lost its marking.
+pub spec fn is_left_from(left: Segment, whole: Segment, place: Place) -> Bool {
+  story =
+    whole.passages.find_where(passage => passage.heading.line == place.story_line) else return false
+  first = whole.passages.size - left.passages.size
+  if not (story <= first < whole.passages.size) { return false }
+  (was, now) = (whole.passages[first], left.passages[0])
+  items_over = place.items_above - whole.passages[story..first].sum(passage => passage.items.size)
+  left.deadline == whole.deadline
+    and left.ending == whole.ending
+    and left.passages[1..] == whole.passages[first + 1..]
+    and was.heading.line == place.story_line
+    and 0 <= items_over <= was.items.size
+    and now.heading == was.heading
+    and now.items == was.items[items_over..]
+    and now.optional == if has_begun(was.items[..items_over]) { none } else { was.optional }
+}
+
 // What's left from a place in one of its stories, which is reached at `time`. A passage that's over
 // is left out, unless the story would then have none.
 pub fn Segment.rest(self, place: Place, time: Int) -> Segment {
+  claim result.start == time and is_left_from(result, self, place)
+
   var first = @passages.find_where(passage => passage.heading.line == place.story_line)
     else panic("the place is in this segment")
   var items_over = place.items_above
