@@ -26,6 +26,7 @@ pub fn Segment.new(start: Int, stories: [Draft], deadline: Int, ending: Str) -> 
 
   var passages = List<Passage>()
   for at, story in stories {
+    // Each story keeps its own clips with their introductions, and no story leads into the next.
     invariant keeps_clips_with_introductions(passages)
     invariant if at > 0 {
       every passage in passages { passage.heading.line <= stories[at - 1].heading.line }
