@@ -16,6 +16,11 @@ expect_exit() {
 expect_exit 1 "$PROGRAM" script --prompter copy > sheet
 sed -n '/^    The Evening News/,/^    OVERRUN/p' "$project/README.md" | sed 's/^    //' | diff - sheet
 
+# So is the first section of the retimed one.
+expect_exit 1 "$PROGRAM" script --from Prices --at 18:01:55 > retimed
+sed -n '/^    18:01:55 to/,/^    Fits/p' "$project/README.md" | sed 's/^    //' > section
+sed -n 3,8p retimed | diff section -
+
 # The prompter copy is saved despite the overrun, and has none of the drops.
 grep -q 'Siobhan {shiv-AWN} Reid' copy
 expect_exit 1 grep -iE 'shopkeeper|inflation|otter' copy

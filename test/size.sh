@@ -26,6 +26,19 @@ check '@story S\nA: [x' 'x] one: é [x' 1 'OVERRUN of 198,200 seconds.' ']'
 check '@story S\nA: a [x\nx] A [x' 'x] [x' 0 'Fits, with 1,798 seconds to fill.' ']: b'
 check '@story S' 'A: Look\n@optional 1\n@clip 0:09\n@end' 0 'On time.'
 
+# Retimed from the middle of that story, its next 180 passages come back.
+"$PROGRAM" script --prompter copy --from 200004 --at 18:00:00 > sheet
+[ "$(grep -c '^  back in' sheet)" -eq 180 ]
+[ "$(grep -c '^  priority' sheet)" -eq 49820 ]
+[ "$(grep -c CLIP copy)" -eq 180 ]
+
+# A title that 100,000 stories share is refused, and the last of them is reached by its line.
+check '' '@story S\nA: word' 1 'OVERRUN of 98,200 seconds.'
+"$PROGRAM" script --from S --at 18:00:00 2> error || [ $? = 2 ]
+grep -q 'lines 4, 6, .*, 200002 are' error
+"$PROGRAM" script --from 200002 --at 18:29:59 > sheet
+[ "$(tail -n 1 sheet)" = 'On time.' ]
+
 # One paragraph of 200,000 sums, of which half are spelled and half stay as they're written.
 check '@story S\nA:' '£1m-2m [x] £1000s' 1 'OVERRUN of 998,200 seconds.'
 "$PROGRAM" script --prompter copy --spell-figures > sheet || [ $? = 1 ]
