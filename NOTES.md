@@ -1,8 +1,15 @@
 # Notes
 
 ## Open questions
-- **Which is a paragraph's first line, if its reader's name has a line to itself?** The name's, so
-  `--from` takes that line and refuses the one below it.
+- **Does a killed clip's introduction go with it?** The ticket doesn't say, and none of its cases has
+  one. It does, by rule 3, unless another clip still needs it. The kill's saving includes it, but
+  its line on the sheet has no "(clip and introduction)".
+- **Can a clip be killed once its introduction has been read, or its passage has begun?** Yes, since
+  that's when a clip is found not to play, and the ticket makes its line a place. Rule 3 is kept for
+  what's left, and the rest of the passage stays.
+- **What if the first clip of a row is killed, and the next is optional by itself?** That one takes
+  the introduction into its passage. If it can't, as when a third clip has to stay, the kill is
+  refused. The other way would be to ignore its `@optional`.
 
 ## Rules that must always hold
 1. Directions and pronunciation hints never add reading time.
@@ -17,6 +24,7 @@
 9. Spelling the figures never changes how long a paragraph takes to read.
 10. When I retime, what's over is never timed, dropped or prompted again, and a passage that has
     begun is never cut off. Rules 3 to 7 hold for what's left.
+11. A killed clip is never timed or prompted. Rules 3 to 7 hold for what remains.
 
 ## Other rules
 Timing
@@ -48,6 +56,8 @@ Clips
 Retiming
 - `--from` takes a story's title exactly as the sheet prints it. Digits alone are always a line's
   number, so a story called `1984` has to be given by its line.
+- If a reader's name has a line to itself, that's the paragraph's first line, so `--from` takes it
+  and refuses the one below.
 - A paragraph of directions or punctuation is a place like any other, and so is an `@optional` with
   nothing in it. A name with no paragraph after it isn't.
 - `--at` is written as a script's times are. A mistake in the script is reported first, then a bad
@@ -60,6 +70,18 @@ Retiming
 - A passage has something left, and so can be `back in`, even if that's only a direction.
 - `Due` allows for the microsecond that each paragraph may have lost, so three thirds of a second
   make a whole one. A dropped story is due when the next one is.
+
+Kills
+- An introduction goes when every clip that shares it is killed, and so does whatever lies between
+  it and the last of them. Each kill saves its clip and what goes just above it, so the introduction
+  counts toward the first. What's above the place is over, and saves nothing.
+- What remains is marked as it would be if the killed lines were deleted, and a kill is refused if
+  that script would be. So a clip that's now the first after an introduction that has been read has
+  to stay.
+- A story is only `killed` if not even a direction remains. If all that remains is dropped, it's
+  `dropped`. A passage of which nothing remains is neither a drop nor a change.
+- A line is given in digits alone. One that isn't a `@clip` is refused even above the place, and is
+  reported before a kill that the markings don't allow.
 
 Words
 - A word is a run of letters, with any apostrophes, so "twenty-five" and "U.S." are two words each.
