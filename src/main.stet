@@ -11,7 +11,7 @@ import ./parser
 import ./plan { Plan, available_time }
 import ./prompter
 import ./report
-import ./retiming { Retiming }
+import ./retiming { Position, Retiming }
 import ./script { Segment }
 
 // Times a marked news script, gives each story its latest start, and proposes drops.
@@ -77,8 +77,11 @@ fn run(options: Options) -> Exit {
   claim before report.write(_, plans, _) {
     any parser.parse(_) returned script {
       if options.from is some(from) and options.at is some(at) {
-        any Retiming.new(whole, place, time) returned left {
-          whole == script and place == from and time == at and covers(plans, left.segments)
+        any Position.new(whole, place, time) returned position {
+          whole == script
+            and place == from
+            and time == at
+            and covers(plans, Retiming(script.segments, position).segments)
         }
       } else {
         covers(plans, script.segments)
@@ -106,12 +109,13 @@ fn run(options: Options) -> Exit {
     fail Failure { exit: :bad_input, message: "line {mistake.line}: {mistake.message}" }
   }
 
-  retimed: Retiming? = if options.from is some(from) and options.at is some(at) {
-    Retiming(script, from, at) catch e { fail Failure { exit: :bad_input, message: e.message } }
+  position: Position? = if options.from is some(from) and options.at is some(at) {
+    Position(script, from, at) catch e { fail Failure { exit: :bad_input, message: e.message } }
   } else {
     none
   }
 
+  retimed = position.map(reached => Retiming(script.segments, reached))
   plans = (retimed?.segments else script.segments).map(segment => Plan(segment))
   if options.prompter is some(output) {
     text = prompter.write(
@@ -124,7 +128,7 @@ fn run(options: Options) -> Exit {
     }
   }
 
-  io.write_stdout(report.write(script.title, plans, retimed)) catch e {
+  io.write_stdout(report.write(script, plans, retimed)) catch e {
     fail Failure { exit: :lost_output, message: "the timing sheet is incomplete: {e.unquoted()}" }
   }
 

@@ -5,7 +5,7 @@ import ./parser
 import ./plan { Plan }
 import ./prompter
 import ./report
-import ./retiming { Retiming }
+import ./retiming { Position, Retiming }
 
 const ticks_a_second = 21
 
@@ -381,7 +381,7 @@ fn compare_with_model(bulletin: Bulletin) {
   model = Model(bulletin)
   script = parser.parse(model.source())
   plans = script.segments.map(segment => Plan(segment))
-  expect report.write(script.title, plans) == model.sheet
+  expect report.write(script, plans) == model.sheet
   expect prompter.write(script.title, plans, :as_written) == model.prompter_copy()
   expect prompter.write(script.title, plans, :in_words)
     == model.prompter_copy().replace("} 21 [", "} twenty-one [")
@@ -409,9 +409,9 @@ fn compare_retimings_with_model(bulletin: Bulletin, share: u8) {
     }
 
     (at, model) = whole.retimed(line, share)
-    retimed = Retiming(script, "{line}", at)
+    retimed = Retiming(script.segments, Position(script, "{line}", at))
     plans = retimed.segments.map(segment => Plan(segment))
-    expect report.write(script.title, plans, retimed) == model.sheet
+    expect report.write(script, plans, retimed) == model.sheet
     expect prompter.write(script.title, plans, :as_written) == model.prompter_copy()
   }
 }
@@ -506,10 +506,11 @@ test "any lines are either refused or timed, without a panic" (
   source = "@presenter A 9\n@start 0:00:00\n@story S\nA: {noise}\n{middle}\n@finish 0:00:09"
   script = parser.parse(source) catch _ { return }
   plans = script.segments.map(segment => Plan(segment))
-  expect report.write(none, plans).contains("(Finish)")
+  expect report.write(script, plans).contains("(Finish)")
   expect prompter.write(none, plans, :in_words).ends_with("== 00:00:09 Finish ==\n")
 
-  retimed = Retiming(script, "{script.places[pick % script.places.size].line}", "0:00:07")
-  expect report.write(none, retimed.segments.map(segment => Plan(segment)), retimed)
+  position = Position(script, "{script.places[pick % script.places.size].line}", "0:00:07")
+  retimed = Retiming(script.segments, position)
+  expect report.write(script, retimed.segments.map(segment => Plan(segment)), retimed)
     .starts_with("00:00:07 to ")
 }

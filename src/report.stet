@@ -1,9 +1,11 @@
 // The timing sheet for master control.
 import unicode
+import ./changes { Change }
 import ./clock { Length, show_length, show_time }
 import ./plan { Outcome, Plan }
 import ./passage { Optional, Passage, Priority }
-import ./retiming { Change, Retiming }
+import ./retiming { Retiming }
+import ./script { Script }
 
 fn story_row(plan: Plan, first: Size, end: Size, retimed: Retiming?) -> List<Text> {
   heading = plan.segment.passages[first].heading
@@ -33,16 +35,15 @@ fn story_table(plan: Plan, retimed: Retiming?) -> Text {
   unicode.format_table(rows, [:left, :right, :right, :right, :right, :right])
 }
 
-fn passage_name(passage: Passage, optional: Optional) -> Text {
-  label = if optional.label.is_empty() { "" } else { ": {optional.label}" }
-  "{passage.heading.title}{label}"
+fn labelled(story: Str, label: Str) -> Text {
+  if label.is_empty() { story } else { "{story}: {label}" }
 }
 
 fn describe_drop(passage: Passage, optional: Optional, saving: Length) -> Text {
   // An introduction may be above the marked line, so the sheet says that it goes too.
   note = if passage.has_introduced_clip() { " (clip and introduction)" } else { "" }
   "  priority {optional.priority}, line {optional.line}, saves {show_length(saving)}"
-    + " - {passage_name(passage, optional)}{note}\n"
+    + " - {labelled(passage.heading.title, optional.label)}{note}\n"
 }
 
 // Lists the drops by priority, and then in the script's order.
@@ -61,14 +62,13 @@ fn drop_list(plan: Plan) -> Text {
 }
 
 fn describe_change(change: Change) -> Text {
-  optional = change.passage.optional else panic("only an optional passage is ever dropped")
   fate = if change.is_dropped { "now out" } else { "back in" }
-  "  {fate}, line {optional.line} - {passage_name(change.passage, optional)}\n"
+  "  {fate}, line {change.optional.line} - {labelled(change.story, change.optional.label)}\n"
 }
 
-fn change_list(changes: [Change]) -> Text {
-  if changes.is_empty() { return "" }
-  "Changes from the plan:\n" + changes.map(describe_change).join("")
+fn change_list(changed: [Change]) -> Text {
+  if changed.is_empty() { return "" }
+  "Changes from the plan:\n" + changed.map(describe_change).join("")
 }
 
 fn describe(outcome: Outcome) -> Text {
@@ -81,21 +81,28 @@ fn describe(outcome: Outcome) -> Text {
 
 fn count_seconds(seconds: Int) -> Text { seconds.with_noun("second", "seconds") }
 
-fn segment_report(plan: Plan, retimed: Retiming?, changes: [Change]) -> Text {
+fn segment_report(plan: Plan, retimed: Retiming?, changed: [Change]) -> Text {
   segment = plan.segment
   "{show_time(segment.start)} to {show_time(segment.deadline)} ({segment.ending})\n"
-    + "{story_table(plan, retimed)}{drop_list(plan)}{change_list(changes)}{describe(plan.outcome)}\n"
+    + "{story_table(plan, retimed)}{drop_list(plan)}{change_list(changed)}{describe(plan.outcome)}\n"
 }
 
-pub fn write(title: Text?, plans: [Plan], retimed: Retiming? = none) -> Text {
+// The plans are for the last of the script's segments.
+pub fn write(script: Script, plans: [Plan], retimed: Retiming? = none) -> Text {
   var sections = ""
   for at, plan in plans {
     if at > 0 { sections.add("\n") }
 
     // Later segments are planned as before.
-    changes: List<Change> = if at == 0 and retimed is some(left) { left.changes(plan) } else { [] }
-    sections.add(segment_report(plan, retimed, changes))
+    written = script.segments[script.segments.size - plans.size + at]
+    changed: List<Change> = if at == 0 and retimed is some(left) {
+      changes.list(written, plan, left.first_marking)
+    } else {
+      []
+    }
+
+    sections.add(segment_report(plan, retimed, changed))
   }
 
-  if title is some(text) { "{text}\n\n{sections}" } else { sections }
+  if script.title is some(text) { "{text}\n\n{sections}" } else { sections }
 }

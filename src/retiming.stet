@@ -1,20 +1,20 @@
 // What's left of a programme that's on air, from a place that's reached at a given time.
 import ./clock { show_time }
-import ./passage { Passage, has_speech, leads_into, leads_straight_into }
+import ./passage { Optional, has_speech, leads_into, leads_straight_into }
 import ./plan { Plan }
 import ./script { Place, Script, Segment, is_left_from }
 
 // The message names the option that's at fault.
 pub data Refusal { message: Text }
 
+// A place, and when it's reached.
+pub data Position { place: Place, time: Int }
+
 pub type Retiming {
   pub readonly place: Place,
-  pub readonly segments: List<Segment>,  // The first begins at the place.
-  held: Plan,                            // The gallery's plan for the whole of that segment.
+  pub readonly segments: List<Segment>,   // The first begins at the place.
+  pub readonly first_marking: Optional?,  // The place's passage had this, even if it has begun.
 }
-
-// A passage, as the script marks it, whose fate isn't the one in the gallery's plan.
-pub data Change { passage: Passage, is_dropped: Bool }
 
 // Lists the lines of the stories that have this title.
 fn story_lines(script: Script, title: Str) -> List<Int> {
@@ -55,42 +55,37 @@ fn find_time(text: Str, start: Int) -> Int {
     else fail Refusal { message: "--at: {text} isn't in the twelve hours from {show_time(start)}" }
 }
 
-// Takes the values of --from and --at.
-pub fn Retiming.new(script: Script, from: Str, at: Str) -> Retiming {
-  claim if succeeds {
-    current = script.segments.size - result.segments.size
-    0 <= current < script.segments.size
-      and script.places.has(result.place)
-      and is_left_from(result.segments[0], script.segments[current], result.place)
-      and result.segments[1..] == script.segments[current + 1..]
-  }
-
-  place = find_place(script, from)
-  current = script.segments.find_where(segment => {
+fn find_segment(segments: [Segment], place: Place) -> Size {
+  segments.find_where(segment => {
     segment.passages.any(passage => passage.heading.line == place.story_line)
   }) else panic("a place is in a story")
-
-  segment = script.segments[current]
-  var segments: List<Segment> = [segment.rest(place, find_time(at, segment.start))]
-  segments.extend(script.segments[current + 1..])
-  Retiming { place, segments, held: Plan(segment) }
 }
 
-// Takes the plan for the first segment that's left, whose passages are the last of the held plan's.
-pub fn Retiming.changes(self, plan: Plan) -> List<Change> {
-  over = @held.slots.size - plan.slots.size
-  var changes = List<Change>()
-  for at, slot in plan.slots {
-    has_something_left = not plan.segment.passages[at].items.is_empty()
-    if has_something_left and slot.is_dropped != @held.slots[over + at].is_dropped {
-      changes.push(Change {
-        passage: @held.segment.passages[over + at],
-        is_dropped: slot.is_dropped,
-      })
-    }
+// Takes the values of --from and --at.
+pub fn Position.new(script: Script, from: Str, at: Str) -> Position {
+  claim if succeeds { script.places.has(result.place) }
+
+  place = find_place(script, from)
+  segment = script.segments[find_segment(script.segments, place)]
+  Position { place, time: find_time(at, segment.start) }
+}
+
+pub fn Retiming.new(whole: [Segment], position: Position) -> Retiming {
+  claim result.place == position.place
+  claim {
+    current = whole.size - result.segments.size
+    0 <= current < whole.size
+      and is_left_from(result.segments[0], whole[current], result.place)
+      and result.segments[0].start == position.time
+      and result.segments[1..] == whole[current + 1..]
   }
 
-  changes
+  current = find_segment(whole, position.place)
+  passages = whole[current].passages
+  var segments: List<Segment> = [whole[current].rest(position.place, position.time)]
+  segments.extend(whole[current + 1..])
+  first_marking = passages[passages.size - segments[0].passages.size].optional
+  Retiming { place: position.place, segments, first_marking }
 }
 
 // A passage is only dropped if none of it has been on air, and so all of its time is saved.

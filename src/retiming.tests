@@ -21,7 +21,10 @@ const late_news = """
   @finish 00:05:00
   """
 
-fn retimed(from: Str, at: Str) -> Retiming { Retiming(parser.parse(late_news), from, at) }
+fn retimed(from: Str, at: Str) -> Retiming {
+  script = parser.parse(late_news)
+  Retiming(script.segments, Position(script, from, at))
+}
 
 fn refusal(from: Str, at: Str) -> Text {
   _ = retimed(from, at) catch Refusal(e) { return e.message }
