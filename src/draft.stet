@@ -9,9 +9,9 @@ import ./story { Item }
 
 pub data Entry { item: Item, optional: Optional? }
 
-fn is_clip(entry: Entry) -> Bool { entry.item is :clip(_) }
+pub fn is_clip(entry: Entry) -> Bool { entry.item is :clip(_) }
 
-fn is_spoken(entry: Entry) -> Bool { entry.item.is_spoken() }
+pub fn is_spoken(entry: Entry) -> Bool { entry.item.is_spoken() }
 
 fn is_in_another_passage(entry: Entry, optional: Optional?) -> Bool {
   entry.optional is not none and entry.optional != optional

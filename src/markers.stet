@@ -3,7 +3,7 @@ import unicode
 import ./clock { Length }
 import ./passage { Priority }
 import ./speech { Pace, Presenter }
-import ./story { Clip, Pictures }
+import ./story { Pictures }
 
 // The times are times of day.
 pub type Marker =
@@ -11,7 +11,7 @@ pub type Marker =
   | presenter(Presenter)
   | start(time: Int)
   | story(title: Text)
-  | clip(Clip)
+  | clip(length: Length, title: Text)
   | pictures(Pictures)
   | optional(priority: Priority, label: Text)
   | end
@@ -70,7 +70,7 @@ fn parse_arguments(keyword: Keyword, text: Str) -> Marker? {
     :presenter => :presenter(try parse_presenter(text))
     :start => :start(try clock.parse_time(text))
     :story => if text.is_empty() { none } else { :story(text) }
-    :clip => :clip(Clip { title: rest, length: try clock.parse_length(first) })
+    :clip => :clip(try clock.parse_length(first), rest)
     :pictures => :pictures(Pictures { title: rest, length: try clock.parse_length(first) })
     :optional => :optional(try Priority.of(try first.parse_digits(10)), rest)
     :end => if text.is_empty() { :end } else { none }

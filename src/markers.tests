@@ -3,8 +3,7 @@ import ./clock { minute, second }
 test "reads markers" {
   expect parse("@presenter ZOË O'NEILL\t175")
     == :presenter(Presenter { name: "ZOË O'NEILL", pace: 175 })
-  expect parse("@clip 1:32  Flood report")
-    == :clip(Clip { title: "Flood report", length: 92 * second })
+  expect parse("@clip 1:32  Flood report") == :clip(92 * second, "Flood report")
   expect parse("@optional 2 Vox pop") == :optional(2, "Vox pop")
   expect parse("@pictures 0:20") == :pictures(Pictures { title: "", length: 20 * second })
   expect parse("@break 00:12:00 2:00 Adverts") == :fixed_break(12 * minute, 2 * minute, "Adverts")

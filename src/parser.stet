@@ -6,7 +6,7 @@ import ./markers { Marker }
 import ./passage { Heading, Optional }
 import ./script { Place, Script, Segment }
 import ./speech { Presenter, Speech }
-import ./story { Item, Paragraph, Pictures }
+import ./story { Clip, Item, Paragraph, Pictures }
 import ./strays
 import ./wording { BracketError, Wording, ends_in_aside, is_only_asides, split_continued_aside }
 
@@ -226,7 +226,7 @@ fn Parser.check_nesting(self, marker: Marker) {
     fail @mistake("the @pictures on line {open.line} need an @end before this")
   }
 
-  if @optional is some(open) and marker is not :end | :clip(_) | :pictures(_) {
+  if @optional is some(open) and marker is not :end | :clip(_, _) | :pictures(_) {
     fail @mistake("the @optional on line {open.line} needs an @end before this")
   }
 }
@@ -253,7 +253,7 @@ fn Parser.add_marker(edit self, take marker: Marker) {
       @script.places.push(next_place(draft, @line))
       @story = OpenStory { draft }
     }
-    :clip(clip) => @add_item(:clip(clip), @line)
+    :clip(length, title) => @add_item(:clip(Clip { title, length, line: @line }), @line)
     :pictures(pictures) => @pictures = Open { line: @line, value: pictures }
     :optional(priority, label) => {
       story = @story else fail @mistake("this needs a @story above it")

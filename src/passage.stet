@@ -3,7 +3,7 @@ import ./clock { Length }
 import ./story { Item }
 
 // The line tells apart two stories that have the same title.
-pub data Heading { title: Text, line: Int }
+pub data Heading { title: Text, line: Int, has_kill: Bool = false }
 
 pub type Priority = Int where it >= 1  // 1 is the first to go.
 

@@ -1,8 +1,13 @@
 // A whole script, once it has been read.
+import ./clock { Length }
 import ./draft { Draft }
 import ./passage {
   Passage, has_begun, keeps_clips_with_introductions, leads_into, leads_straight_into,
 }
+import ./story { Clip }
+
+// A clip that won't play. The saving includes any introduction that goes with it.
+pub data Kill { story: Text, clip: Clip, saving: Length }
 
 // What's on air between two fixed times. It ends with a break, or with the finish.
 pub type Segment {
@@ -10,6 +15,7 @@ pub type Segment {
   pub readonly passages: List<Passage>,
   pub readonly deadline: Int,
   pub readonly ending: Text,
+  pub readonly kills: List<Kill>,  // These have been taken out of the passages.
 }
   claim keeps_clips_with_introductions(@passages)
 
@@ -19,7 +25,13 @@ pub data Place { line: Int, story_line: Int, items_above: Size }
 pub data Script { title: Text?, segments: List<Segment>, places: List<Place> }
 
 // The stories' lines have to rise, so that no heading is taken for another's.
-pub fn Segment.new(start: Int, stories: [Draft], deadline: Int, ending: Str) -> Segment {
+pub fn Segment.new(
+  start: Int,
+  stories: [Draft],
+  deadline: Int,
+  ending: Str,
+  take kills: List<Kill> = [],
+) -> Segment {
   require every at in 1..stories.size { stories[at - 1].heading.line < stories[at].heading.line }
   claim result.start == start and result.deadline == deadline and result.ending == ending
   claim result.passages == stories.flat_map(story => story.passages())
@@ -37,7 +49,7 @@ pub fn Segment.new(start: Int, stories: [Draft], deadline: Int, ending: Str) -> 
     passages.append(story.passages())
   }
 
-  Segment { start, passages, deadline, ending }
+  Segment { start, passages, deadline, ending, kills }
 }
 
 // What's left from partway through the passage at `first`, which is reached at `time`.
@@ -48,7 +60,7 @@ fn Segment.cut(self, first: Size, items_over: Size, time: Int) -> Segment {
 
   var passages: List<Passage> = [@passages[first].rest(items_over)]
   passages.extend(@passages[first + 1..])
-  Segment { start: time, passages, deadline: @deadline, ending: @ending }
+  Segment { start: time, passages, deadline: @deadline, ending: @ending, kills: @kills }
 }
 
 // Says that `left` has the passages of `whole` without the earlier stories, and without the items

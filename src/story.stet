@@ -8,7 +8,7 @@ pub type Paragraph = speech(Speech) | directions(Text)
 pub data Pictures { title: Text, length: Length, paragraphs: List<Paragraph> = [] }
 
 // A recording with its own sound.
-pub data Clip { title: Text, length: Length }
+pub data Clip { title: Text, length: Length, line: Int }
 
 pub type Item = live(Paragraph) | pictures(Pictures) | clip(Clip)
 
