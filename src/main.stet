@@ -1,4 +1,4 @@
-// backtime SCRIPT [--prompter FILE [--spell-figures]] [--from PLACE --at HH:MM:SS]
+// backtime SCRIPT [--prompter FILE [--spell-figures]] [--from PLACE --at HH:MM:SS] [--kill LINE]...
 //
 // Reads a marked news script, prints its timing sheet and saves its prompter copy. Only this module
 // reads or writes.
@@ -6,6 +6,7 @@ import cli
 import io
 import system
 import ./drops { kept_time }
+import ./kills
 import ./markers
 import ./parser
 import ./plan { Plan, available_time }
@@ -21,13 +22,18 @@ data Options {
   spell_figures: Bool,     // write its figures as words
   from: Text?,             // retime from this story's title or line's number
   at: Text?,               // when that place is reached
+  kill: List<Text>,        // take out the clip on this line
 }
   where prompter is not none or not spell_figures, "--spell-figures needs --prompter",
     at is not none or from is none, "--from needs --at",
     from is not none or at is none, "--at needs --from"
 
 Options is cli.Cli {
-  script as "SCRIPT", prompter as "--prompter FILE", from as "--from PLACE", at as "--at HH:MM:SS"
+  script as "SCRIPT",
+  prompter as "--prompter FILE",
+  from as "--from PLACE",
+  at as "--at HH:MM:SS",
+  kill as "--kill LINE"
 }
 
 table Exit    | code: u8 {
@@ -115,8 +121,17 @@ fn run(options: Options) -> Exit {
     none
   }
 
-  retimed = position.map(reached => Retiming(script.segments, reached))
-  plans = (retimed?.segments else script.segments).map(segment => Plan(segment))
+  killed: List<Segment>? = if options.kill.is_empty() {
+    none
+  } else {
+    kills.apply(script.segments, options.kill, position?.place) catch e {
+      fail Failure { exit: :bad_input, message: e.message }
+    }
+  }
+
+  remaining = killed else script.segments
+  retimed = position.map(reached => Retiming(remaining, reached))
+  plans = (retimed?.segments else remaining).map(segment => Plan(segment))
   if options.prompter is some(output) {
     text = prompter.write(
       script.title,

@@ -570,3 +570,247 @@ test "a retimed run's exit code, sheet and saved copy match the model's" (
     expect read_file("old.txt") == model.prompter_copy()
   })
 }
+
+// ANNA takes a second a word. The clips are on lines 5, 13, 16, 17 and 21.
+const with_clips = """
+  @programme The Six
+  @presenter ANNA 60
+  @start 18:00:00
+  @story Floods
+  @clip 0:20 Rescue
+  ANNA: Good evening. The river is rising.
+  @story Prices
+  ANNA: Prices rose again in December.
+  @optional 1 Background
+  They have risen for a year.
+  @end
+  @story Markets
+  @clip 0:15
+  @break 18:00:48 0:42 Adverts
+  @story Sport
+  @clip 0:25 City
+  @clip 0:30 United
+  ANNA: Those were the goals.
+  @story Otters
+  @optional 2 Cubs
+  @clip 0:12 Riverbank
+  ANNA: Otters are back.
+  @end
+  @finish 18:02:30
+  """
+
+test "kills are listed in the script's order, and a dropped passage may come back" with scenarios {
+  sheet = """
+    The Six
+
+    18:00:00 to 18:00:48 (Break: Adverts)
+    Story    Written    Kept  Latest start  If uncut
+    Floods    0:06.0  0:06.0      18:00:31  18:00:31
+    Prices    0:11.0  0:11.0      18:00:37  18:00:37
+    Markets   0:00.0  killed      18:00:48  18:00:48
+    Killed:
+      line 5, saves 0:20.0 - Floods: Rescue
+      line 13, saves 0:15.0 - Markets
+    Changes from the plan:
+      back in, line 9 - Prices: Background
+    Fits, with 31 seconds to fill.
+
+    18:01:30 to 18:02:30 (Finish)
+    Story   Written     Kept  Latest start  If uncut
+    Sport    0:59.0   0:59.0      18:01:31  18:01:16
+    Otters   0:15.0  dropped      18:02:30  18:02:15
+    As written it's 14 seconds over. Drop:
+      priority 2, line 20, saves 0:15.0 - Otters: Cubs
+    Fits, with 1 second to fill.
+
+    """
+  with_tool(() => {
+    expect run_command("- --kill 13 --kill 5 --prompter out.txt", input: with_clips)
+      == CommandResult { stdout: sheet }
+    expect read_file("out.txt") == """
+      The Six
+
+      == Floods ==
+
+      ANNA: Good evening. The river is rising.
+
+      == Prices ==
+
+      ANNA: Prices rose again in December.
+
+      ANNA: They have risen for a year.
+
+      == 18:00:48 Break: Adverts ==
+
+      == Sport ==
+
+      [CLIP 0:25.0 City]
+
+      [CLIP 0:30.0 United]
+
+      ANNA: Those were the goals.
+
+      == 18:02:30 Finish ==
+
+      """
+  })
+}
+
+test "a kill changes only its own section, however often it's given" with scenarios {
+  sheet = """
+    The Six
+
+    18:00:00 to 18:00:48 (Break: Adverts)
+    Story    Written    Kept  Latest start  If uncut
+    Floods    0:26.0  0:26.0      18:00:02  17:59:56
+    Prices    0:11.0  0:05.0      18:00:28  18:00:22
+    Markets   0:15.0  0:15.0      18:00:33  18:00:33
+    As written it's 4 seconds over. Drop:
+      priority 1, line 9, saves 0:06.0 - Prices: Background
+    Fits, with 2 seconds to fill.
+
+    18:01:30 to 18:02:30 (Finish)
+    Story   Written    Kept  Latest start  If uncut
+    Sport    0:29.0  0:29.0      18:01:46  18:01:46
+    Otters   0:15.0  0:15.0      18:02:15  18:02:15
+    Killed:
+      line 17, saves 0:30.0 - Sport: United
+    Changes from the plan:
+      back in, line 20 - Otters: Cubs
+    Fits, with 16 seconds to fill.
+
+    """
+  with_tool(() => {
+    expect run_command("- --kill 17 --kill 17", input: with_clips)
+      == CommandResult { stdout: sheet }
+  })
+}
+
+test "a drop doesn't save the time of a clip that's killed" with scenarios {
+  sheet = """
+    The Six
+
+    18:00:00 to 18:00:48 (Break: Adverts)
+    Story    Written    Kept  Latest start  If uncut
+    Floods    0:26.0  0:26.0      18:00:02  17:59:56
+    Prices    0:11.0  0:05.0      18:00:28  18:00:22
+    Markets   0:15.0  0:15.0      18:00:33  18:00:33
+    As written it's 4 seconds over. Drop:
+      priority 1, line 9, saves 0:06.0 - Prices: Background
+    Fits, with 2 seconds to fill.
+
+    18:01:30 to 18:02:30 (Finish)
+    Story   Written     Kept  Latest start  If uncut
+    Sport    0:59.0   0:59.0      18:01:31  18:01:28
+    Otters   0:03.0  dropped      18:02:30  18:02:27
+    Killed:
+      line 21, saves 0:12.0 - Otters: Riverbank
+    As written it's 2 seconds over. Drop:
+      priority 2, line 20, saves 0:03.0 - Otters: Cubs
+    Fits, with 1 second to fill.
+
+    """
+  with_tool(() => {
+    expect run_command("- --kill 21", input: with_clips) == CommandResult { stdout: sheet }
+  })
+}
+
+test "the kill of a clip above the place is ignored" with scenarios {
+  sheet = """
+    The Six
+
+    18:00:40 to 18:00:48 (Break: Adverts)
+    Story    Written    Kept  Latest start  If uncut       Due
+    Prices    0:11.0  0:05.0      18:00:43  18:00:37  18:00:40
+    Markets   0:00.0  killed      18:00:48  18:00:48  18:00:45
+    Killed:
+      line 13, saves 0:15.0 - Markets
+    As written it's 3 seconds over. Drop:
+      priority 1, line 9, saves 0:06.0 - Prices: Background
+    Fits, with 3 seconds to fill.
+
+    18:01:30 to 18:02:30 (Finish)
+    Story   Written    Kept  Latest start  If uncut       Due
+    Sport    0:34.0  0:34.0      18:01:41  18:01:41  18:01:30
+    Otters   0:15.0  0:15.0      18:02:15  18:02:15  18:02:04
+    Killed:
+      line 16, saves 0:25.0 - Sport: City
+    Changes from the plan:
+      back in, line 20 - Otters: Cubs
+    Fits, with 11 seconds to fill.
+
+    """
+  with_tool(() => {
+    expect run_command(
+      "- --kill 5 --kill 13 --kill 16 --from Prices --at 18:00:40",
+      input: with_clips,
+    ) == CommandResult { stdout: sheet }
+  })
+}
+
+test "a killed clip's line is still a place" with scenarios {
+  sheet = """
+    The Six
+
+    18:00:50 to 18:00:48 (Break: Adverts)
+    Story           Written    Kept  Latest start  If uncut       Due
+    Markets (rest)   0:00.0  killed      18:00:48  18:00:48  18:00:50
+    Killed:
+      line 13, saves 0:15.0 - Markets
+    OVERRUN of 2 seconds.
+
+    18:01:30 to 18:02:30 (Finish)
+    Story   Written     Kept  Latest start  If uncut       Due
+    Sport    0:59.0   0:59.0      18:01:31  18:01:16  18:01:30
+    Otters   0:15.0  dropped      18:02:30  18:02:15  18:02:29
+    As written it's 14 seconds over. Drop:
+      priority 2, line 20, saves 0:15.0 - Otters: Cubs
+    Fits, with 1 second to fill.
+
+    """
+  with_tool(() => {
+    expect run_command("- --kill 13 --from 13 --at 18:00:50", input: with_clips)
+      == CommandResult { exit_code: 1, stdout: sheet }
+  })
+}
+
+test "a killed clip's introduction is neither timed nor prompted" with scenarios {
+  section = """
+    Floods   0:17.5  0:17.5      18:00:32  18:00:32
+    Prices   0:10.0  0:10.0      18:00:50  18:00:50
+    Killed:
+      line 7, saves 0:45.0 - Floods: Flood report
+    Changes from the plan:
+      back in, line 9 - Floods: Resident
+    """
+  with_tool(() => {
+    expect run_command("news.txt --kill 7 --prompter out.txt").stdout.contains(section)
+    expect read_file("out.txt") is some(text)
+      and text.contains(
+        "== Floods ==\n\n[CAM 1]\n\nANNA: One resident spoke to us.\n\n[CLIP 0:15.0]"
+      )
+  })
+}
+
+test "a bad kill names its option and its line, and nothing is written" with scenarios {
+  (script, options, start) = each(
+    (with_clips, "--kill 5 --kill 6", "backtime: --kill: line 6 has to be a @clip"),
+    (with_clips, "--kill -5", "backtime: --kill: line -5 has to be a @clip"),
+    (
+      minute_of("@story S\nANNA: a\n@clip 0:01\n@optional 1\n@clip 0:02\n@end\n@clip 0:03"),
+      "--kill 6",
+      "backtime: --kill: without line 6,",
+    ),
+
+    // A mistake in the script, the place or the time comes first.
+    ("@oops\n", "--kill five", "backtime: line 1: @oops"),
+    (with_clips, "--kill 99 --from Weather --at 18:00:00", "backtime: --from: no story"),
+    (with_clips, "--kill five --from Sport --at soon", "backtime: --at: expected"),
+  )
+
+  with_tool(() => {
+    result = run_command("- --prompter old.txt {options}", input: script)
+    expect result.exit_code == 2 and result.stdout == "" and result.stderr.starts_with(start)
+    expect read_file("old.txt") == "Yesterday"
+  })
+}

@@ -21,6 +21,9 @@ pub fn Passage.length(self) -> Length {
   @items.sum(item => item.length())
 }
 
+// Says whether kills have left nothing of its story, since only then is a passage empty.
+pub fn Passage.is_killed(self) -> Bool { @heading.has_kill and @items.is_empty() }
+
 pub fn Passage.has_introduced_clip(self) -> Bool {
   claim result
     == any clip in 0..@items.size { @items[clip] is :clip(_) and has_speech(@items[..clip]) }

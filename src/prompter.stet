@@ -21,6 +21,10 @@ type Block =
 spec fn on_air(plan: Plan) -> [Passage] {
   range_list(0, plan.slots.size)
     .filter(at => not plan.slots[at].is_dropped)
+    .filter(
+      at => not (plan.segment.passages[at].heading.has_kill
+        and plan.segment.passages[at].items.is_empty())
+    )
     .map(at => plan.segment.passages[at])
 }
 
@@ -49,7 +53,7 @@ fn kept_passages(plan: Plan) -> List<Passage> {
 
   var kept = List<Passage>()
   for at, passage in plan.segment.passages {
-    if not plan.slots[at].is_dropped { kept.push(passage) }
+    if not plan.slots[at].is_dropped and not passage.is_killed() { kept.push(passage) }
   }
 
   kept

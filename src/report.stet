@@ -5,17 +5,24 @@ import ./clock { Length, show_length, show_time }
 import ./plan { Outcome, Plan }
 import ./passage { Optional, Passage, Priority }
 import ./retiming { Retiming }
-import ./script { Script }
+import ./script { Kill, Script }
 
 fn story_row(plan: Plan, first: Size, end: Size, retimed: Retiming?) -> List<Text> {
   heading = plan.segment.passages[first].heading
   is_rest = retimed is some(left) and heading.line < left.place.line
   slots = plan.slots[first..end]
-  is_dropped = slots.all(slot => slot.is_dropped)
+  kept = if plan.segment.passages[first].is_killed() {
+    "killed"
+  } else if slots.all(slot => slot.is_dropped) {
+    "dropped"
+  } else {
+    show_length(slots.sum(slot => slot.airtime()))
+  }
+
   [
     if is_rest { "{heading.title} (rest)" } else { heading.title },
     show_length(slots.sum(slot => slot.length)),
-    if is_dropped { "dropped" } else { show_length(slots.sum(slot => slot.airtime())) },
+    kept,
     show_time(plan.latest_starts[first]),
     show_time(plan.uncut_starts[first]),
   ]
@@ -37,6 +44,16 @@ fn story_table(plan: Plan, retimed: Retiming?) -> Text {
 
 fn labelled(story: Str, label: Str) -> Text {
   if label.is_empty() { story } else { "{story}: {label}" }
+}
+
+fn describe_kill(kill: Kill) -> Text {
+  "  line {kill.clip.line}, saves {show_length(kill.saving)}"
+    + " - {labelled(kill.story, kill.clip.title)}\n"
+}
+
+fn kill_list(kills: [Kill]) -> Text {
+  if kills.is_empty() { return "" }
+  "Killed:\n" + kills.map(describe_kill).join("")
 }
 
 fn describe_drop(passage: Passage, optional: Optional, saving: Length) -> Text {
@@ -84,7 +101,8 @@ fn count_seconds(seconds: Int) -> Text { seconds.with_noun("second", "seconds") 
 fn segment_report(plan: Plan, retimed: Retiming?, changed: [Change]) -> Text {
   segment = plan.segment
   "{show_time(segment.start)} to {show_time(segment.deadline)} ({segment.ending})\n"
-    + "{story_table(plan, retimed)}{drop_list(plan)}{change_list(changed)}{describe(plan.outcome)}\n"
+    + "{story_table(plan, retimed)}{kill_list(segment.kills)}{drop_list(plan)}"
+    + "{change_list(changed)}{describe(plan.outcome)}\n"
 }
 
 // The plans are for the last of the script's segments.
@@ -93,10 +111,12 @@ pub fn write(script: Script, plans: [Plan], retimed: Retiming? = none) -> Text {
   for at, plan in plans {
     if at > 0 { sections.add("\n") }
 
-    // Later segments are planned as before.
+    // Only the place or a kill can change a segment's drops.
     written = script.segments[script.segments.size - plans.size + at]
     changed: List<Change> = if at == 0 and retimed is some(left) {
       changes.list(written, plan, left.first_marking)
+    } else if not plan.segment.kills.is_empty() {
+      changes.list(written, plan, plan.segment.passages[0].optional)
     } else {
       []
     }
