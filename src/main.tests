@@ -814,3 +814,23 @@ test "a bad kill names its option and its line, and nothing is written" with sce
     expect read_file("old.txt") == "Yesterday"
   })
 }
+
+test "a run with kills has the model's exit code, sheet and saved copy" (
+  generated: Bulletin,
+  bits: u16,
+) with scenarios {
+  whole = Model(generated)
+  killed = whole.pick_clips(bits)
+  command = "- --prompter old.txt" + killed.reversed().map(line => " --kill {line}").join("")
+  with_tool(() => {
+    result = run_command(command, input: whole.source())
+    model = whole.after_kills(killed) catch _ {
+      expect result.exit_code == 2 and result.stdout == "" and read_file("old.txt") == "Yesterday"
+      return
+    }
+
+    expect result
+      == CommandResult { exit_code: if model.overruns { 1 } else { 0 }, stdout: model.sheet }
+    expect read_file("old.txt") == model.prompter_copy()
+  })
+}

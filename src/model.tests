@@ -1,11 +1,13 @@
 // Compares whole generated scripts with a plain model. The model counts in exact ticks, and drops
 // as an editor would: by priority until it fits, and then putting back what there's room for.
 import unicode
+import ./kills
 import ./parser
 import ./plan { Plan }
 import ./prompter
 import ./report
 import ./retiming { Position, Retiming }
+import ./script { Place }
 
 const ticks_a_second = 21
 
@@ -160,8 +162,8 @@ fn model_verdict(spare: Int) -> Text {
 // Neighbouring stories share a title, and still have to be told apart.
 fn story_title(at: Int) -> Text { "Story {at / 2}" }
 
-// A story, with the line of its @story.
-type PlacedStory { title: Text, line: Int, parts: List<Placed> }
+// A story, with the line of its @story, and its lines in the list of kills.
+type PlacedStory { title: Text, line: Int, parts: List<Placed>, kills: Text = "" }
 
 // What's on air between two times. It has a place if it's on a retimed sheet.
 type Section {
@@ -186,6 +188,8 @@ fn model_table(section: Section, drops: [Mark]) -> Text {
       model_length(length_of(story.parts)),
       if kept.is_empty() and not story.parts.is_empty() {
         "dropped"
+      } else if kept.is_empty() and not story.kills.is_empty() {
+        "killed"
       } else {
         model_length(length_of(kept))
       },
@@ -272,6 +276,8 @@ fn Model.add_section(edit self, section: Section, changes: Str = "") {
 
   @sheet.add("\n{model_time(section.start)} to {model_time(section.deadline)} ({section.ending})\n")
   @sheet.add(model_table(section, drops))
+  killed = section.stories.map(story => story.kills).join("")
+  if not killed.is_empty() { @sheet.add("Killed:\n{killed}") }
   if not drops.is_empty() {
     @sheet.add("As written it's {model_seconds(available - length_of(parts))} over. Drop:\n")
   }
@@ -282,7 +288,10 @@ fn Model.add_section(edit self, section: Section, changes: Str = "") {
 
   for story in section.stories {
     kept = without(story.parts, drops)
-    if story.parts.is_empty() or not kept.is_empty() { @blocks.push("== {story.title} ==") }
+    if (story.parts.is_empty() and story.kills.is_empty()) or not kept.is_empty() {
+      @blocks.push("== {story.title} ==")
+    }
+
     @blocks.append(kept.flat_map(placed => placed.prompter_blocks()))
   }
 
@@ -348,9 +357,68 @@ fn Section.left_from(self, place: Int, start: Int) -> Section {
   Section { ..self, stories, start, place }
 }
 
-fn model_changes(whole: Section, left: Section, place: Int) -> Text {
-  var marks =
-    parts_of(whole.stories).filter(placed => placed.line >= place).filter_map(placed => placed.mark)
+fn clip_lines(parts: [Placed]) -> List<Int> {
+  parts.filter(placed => placed.part is :clip(_)).map(placed => placed.line)
+}
+
+// The lines of the clips that the part at `words` introduces.
+fn introduced_by(parts: [Placed], words: Int) -> List<Int> {
+  if not parts[words].part.is_spoken() { return [] }
+  clip_lines(parts[words + 1..].split_where(placed => placed.part.is_spoken()).list()[0])
+}
+
+// The line of the kill that takes a part with it, if there's one.
+fn killer(parts: [Placed], at: Int, lines: [Int]) -> Int? {
+  if lines.has(parts[at].line) { return parts[at].line }
+  row = introduced_by(parts, try parts[..at + 1].find_last_where(placed => placed.part.is_spoken()))
+  if row.all(line => lines.has(line)) {
+    row.first_where(line => line > parts[at].line)
+  } else {
+    none
+  }
+}
+
+// The line is that of a kill that the markings don't allow.
+pub data BadKill { line: Int }
+
+fn PlacedStory.after_kills(self, lines: [Int], place: Int) -> PlacedStory {
+  var story = PlacedStory { ..self, parts: [] }, saved = Map<Int, Int>()
+  for at, placed in @parts {
+    if placed.line >= place and killer(@parts, at, lines) is some(line) {
+      saved.get_or_insert(line, 0) += placed.part.length(ticks_a_second)
+      continue
+    }
+
+    if placed.part is :clip(_) and not introduce(edit story.parts, placed.mark) {
+      row = range_of(at)
+          .map(words => introduced_by(@parts, words))
+          .first_where(row => row.has(placed.line))
+        else panic("no introduction")
+      fail BadKill { line: row[0] }
+    }
+
+    story.parts.push(placed)
+  }
+
+  for line, ticks in saved {
+    story.kills.add("  line {line}, saves {model_length(ticks)} - {@title}: of {line}\n")
+  }
+
+  story
+}
+
+fn range_of(size: Size) -> List<Int> { List.filled_by(size, at => at) }
+
+fn Section.after_kills(self, lines: [Int], place: Int) -> Section {
+  to_come = lines.filter(line => line >= place)
+  Section { ..self, stories: @stories.map(story => story.after_kills(to_come, place)) }
+}
+
+// Takes a section as it's written, as it is after the kills, and what's left of that.
+fn model_changes(whole: Section, remaining: Section, left: Section, place: Int) -> Text {
+  var marks = parts_of(remaining.stories)
+    .filter(placed => placed.line >= place)
+    .filter_map(placed => placed.mark)
   marks.dedup()
   (before, now) = (whole.drops(), left.drops())
   marks
@@ -364,17 +432,38 @@ fn model_changes(whole: Section, left: Section, place: Int) -> Text {
 
 // Returns a value for --at, and all that should come of it. The share sets the time, from the
 // segment's start to a little past its end.
-pub fn Model.retimed(self, place: Int, share: u8) -> (Text, Model) {
+pub fn Model.retimed(self, place: Int, share: u8, killed: [Int] = []) -> (Text, Model) {
   current = @sections.find_last_where(section => section.stories.any(story => story.line <= place))
     else panic("no story")
   whole = @sections[current]
   seconds = ((whole.deadline - whole.start) / ticks_a_second + 1) * share / 200
-  left = whole.left_from(place, whole.start + seconds * ticks_a_second)
+  remaining = whole.after_kills(killed, place)
+  left = remaining.left_from(place, whole.start + seconds * ticks_a_second)
 
   var model = Model { lines: @lines }
-  model.add_section(left, model_changes(whole, left, place))
-  for later in @sections[current + 1..] { model.add_section(Section { ..later, place }) }
+  model.add_section(left, model_changes(whole, remaining, left, place))
+  for later in @sections[current + 1..] {
+    model.add_after_kills(Section { ..later, place }, killed)
+  }
+
   (model_time(left.start), model)
+}
+
+fn Model.add_after_kills(edit self, whole: Section, killed: [Int]) {
+  remaining = whole.after_kills(killed, 0)
+  @add_section(remaining, model_changes(whole, remaining, remaining, 0))
+}
+
+pub fn Model.after_kills(self, killed: [Int]) -> Model {
+  var model = Model { lines: @lines }
+  for section in @sections { model.add_after_kills(section, killed) }
+  model
+}
+
+// Picks a clip for each bit that's set.
+pub fn Model.pick_clips(self, bits: u16) -> List<Int> {
+  lines = @sections.flat_map(section => clip_lines(parts_of(section.stories)))
+  range_of(lines.size).filter(at => ((bits >> (at % 16)) & 1) == 1).map(at => lines[at])
 }
 
 fn compare_with_model(bulletin: Bulletin) {
@@ -419,6 +508,59 @@ fn compare_retimings_with_model(bulletin: Bulletin, share: u8) {
 test "retiming from every line matches a plain model" (bulletin: Bulletin, share: u8) {
   set_time_limit(120s)
   compare_retimings_with_model(bulletin, share)
+}
+
+// Looks at the prompter copy itself, whatever the model's rules for kills say.
+fn check_clips_and_introductions(whole: Model, killed: [Int], place: Int, prompted: Str) {
+  for line in killed { expect not prompted.contains(" of {line}]") }
+  for story in whole.sections.flat_map(section => section.stories) {
+    for at, words in story.parts {
+      row = introduced_by(story.parts, at)
+      if words.line >= place and not row.is_empty() {
+        expect prompted.contains("\{{words.line}.")
+          == row.any(line => prompted.contains(" of {line}]"))
+      }
+    }
+  }
+}
+
+// A place of 0 means that it isn't retimed.
+fn compare_kills_with_model(whole: Model, killed: [Int], place: Int, share: u8) {
+  script = parser.parse(whole.source())
+  names = killed.map(line => "{line}")
+  from: Place? = script.places.first_where(found => found.line == place)
+  (at, model) = (if place == 0 {
+    ("", whole.after_kills(killed))
+  } else {
+    whole.retimed(place, share, killed)
+  }) catch bad {
+    _ = kills.apply(script.segments, names, from) catch e {
+      expect e.message.starts_with("--kill: without line {bad.line},")
+      return
+    }
+
+    panic("the kill of line {bad.line} wasn't refused")
+  }
+
+  remaining = kills.apply(script.segments, names, from)
+  retimed = from.map(_ => Retiming(remaining, Position(script, "{place}", at)))
+  plans = (retimed?.segments else remaining).map(segment => Plan(segment))
+  prompted = prompter.write(script.title, plans, :as_written)
+  expect report.write(script, plans, retimed) == model.sheet
+  expect prompted == model.prompter_copy()
+  check_clips_and_introductions(whole, killed, place, prompted)
+}
+
+test "kills match a plain model, from the top and from every place" (
+  bulletin: Bulletin,
+  bits: u16,
+  share: u8,
+) {
+  set_time_limit(120s)
+  whole = Model(bulletin)
+  for place in [0] + whole.places() {
+    compare_kills_with_model(whole, whole.pick_clips(bits), place, share)
+  }
 }
 
 test "what can't be seen at the start of a line changes nothing" (bulletin: Bulletin) {
@@ -470,6 +612,27 @@ test "every story of two parts and a clip matches the model when it's retimed" {
 
   for share in [0, 100, 255] {
     compare_retimings_with_model(Bulletin { start: 0, stretches: [stretch] }, u8(share))
+  }
+}
+
+fn any_marking() -> Marking { each(Marking.required, :optional(1, false), :as_before) }
+
+test "every choice of kills from an introduction, a part and two clips matches the model" {
+  set_time_limit(120s)
+  story: Story = [
+    (:talk(:anna, 2), each(Marking.required, :optional(2, false))),
+    (each(Part.talk(:ben, 0), :pictures(1, []), :clip(4)), any_marking()),
+    (:clip(3), any_marking()),
+    (:clip(2), any_marking()),
+  ]
+
+  next: Story = [(:talk(:ben, 0), :optional(1, true))]
+  stretch = Stretch { stories: [story, next], share: 120, break_seconds: 0 }
+  whole = Model(Bulletin { start: 0, stretches: [stretch] })
+  for bits in 1..8 {
+    for place in [0] + whole.places() {
+      compare_kills_with_model(whole, whole.pick_clips(u16(bits)), place, 100)
+    }
   }
 }
 
