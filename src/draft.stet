@@ -18,7 +18,7 @@ fn is_in_another_passage(entry: Entry, optional: Optional?) -> Bool {
 }
 
 // A clip's introduction is the last thing that's spoken before it.
-spec fn introduces(entries: [Entry], words: Int, clip: Int) -> Bool {
+pub spec fn introduces(entries: [Entry], words: Int, clip: Int) -> Bool {
   0 <= words < clip < entries.size
     and is_spoken(entries[words])
     and is_clip(entries[clip])
@@ -152,7 +152,7 @@ fn run_bounds(entries: [Entry]) -> List<Int> {
   bounds
 }
 
-spec fn entries_of(passages: [Passage]) -> [Entry] {
+pub spec fn entries_of(passages: [Passage]) -> [Entry] {
   passages.flat_map(passage => passage.items.map(item => Entry {
     item,
     optional: passage.optional,

@@ -1,5 +1,5 @@
 // Takes killed clips out of a script, with the introductions that only they need.
-import ./draft { Draft, Entry, is_clip, is_spoken }
+import ./draft { Draft, Entry, entries_of, introduces, is_clip, is_spoken }
 import ./passage { Heading, Passage }
 import ./script { Kill, Place, Segment }
 
@@ -10,8 +10,33 @@ fn is_killed(entry: Entry, lines: Set<Int>) -> Bool {
   entry.item is :clip(clip) and lines.has(clip.line)
 }
 
+spec fn is_row_killed(entries: [Entry], words: Int, lines: Set<Int>) -> Bool {
+  every clip in 0..entries.size {
+    if introduces(entries, words, clip) { is_killed(entries[clip], lines) }
+  }
+}
+
+// The entry at `at` is the introduction at `words`, or lies between that and one of its clips, and
+// all of those are killed.
+spec fn leads_to_kills(entries: [Entry], words: Int, at: Int, lines: Set<Int>) -> Bool {
+  words <= at
+    and is_row_killed(entries, words, lines)
+    and any clip in at + 1..entries.size { introduces(entries, words, clip) }
+}
+
 // Finds the last clip that the entry at `words` introduces, if every one of them is killed.
 fn end_of_killed_row(entries: [Entry], words: Size, lines: Set<Int>) -> Int? {
+  require words < entries.size
+  claim if result is some(last) {
+    introduces(entries, words, last) and is_row_killed(entries, words, lines)
+  }
+
+  claim every clip in 0..entries.size {
+    if introduces(entries, words, clip) and is_row_killed(entries, words, lines) {
+      result is some(last) and clip <= last
+    }
+  }
+
   if not is_spoken(entries[words]) { return none }
   var last: Int? = none
   for at in words + 1..entries.size {
@@ -27,8 +52,44 @@ fn end_of_killed_row(entries: [Entry], words: Size, lines: Set<Int>) -> Int? {
 
 // Says of each of a story's entries whether it goes. An introduction that has been read can't.
 fn losses(entries: [Entry], lines: Set<Int>, items_over: Size) -> List<Bool> {
+  claim result.size == entries.size
+  claim every at in 0..entries.size {
+    result[at]
+      == (is_killed(entries[at], lines)
+        or (at >= items_over
+          and any words in 0..entries.size { leads_to_kills(entries, words, at, lines) }))
+  }
+
+  // No other clip goes, and none is left without its introduction.
+  claim every at in 0..entries.size {
+    if is_clip(entries[at]) { result[at] == is_killed(entries[at], lines) }
+  }
+
+  claim every words in 0..entries.size {
+    every clip in 0..entries.size {
+      if introduces(entries, words, clip) and not result[clip] { not result[words] }
+    }
+  }
+
+  // No introduction that's still to be read is left without a clip.
+  claim every words in items_over..entries.size {
+    every clip in 0..entries.size {
+      if introduces(entries, words, clip) and not result[words] {
+        any other in 0..entries.size { introduces(entries, words, other) and not result[other] }
+      }
+    }
+  }
+
   var goes = entries.map(entry => is_killed(entry, lines))
   for words in 0..entries.size {
+    invariant goes.size == entries.size
+    invariant every at in 0..entries.size {
+      goes[at]
+        == (is_killed(entries[at], lines)
+          or (at >= items_over
+            and any done in 0..words { leads_to_kills(entries, done, at, lines) }))
+    }
+
     last = end_of_killed_row(entries, words, lines) else continue
     for at in max(words, items_over)..last { goes[at] = true }
   }
@@ -63,8 +124,17 @@ fn refuse_row(above: [Entry]) -> Refusal {
 
 // What remains is marked afresh, since another clip may now be the first after an introduction.
 fn remainder(heading: Heading, entries: [Entry], goes: [Bool]) -> Draft {
+  require goes.size == entries.size
+  claim if succeeds {
+    result.entries.map(entry => entry.item)
+      == range_list(0, entries.size).filter(at => not goes[at]).map(at => entries[at].item)
+  }
+
   var draft = Draft(Heading { ..heading, has_kill: goes.has(true) })
   for at, entry in entries {
+    invariant draft.entries.map(kept => kept.item)
+      == range_list(0, at).filter(i => not goes[i]).map(i => entries[i].item)
+
     if not goes[at] {
       draft.add(entry.item, entry.optional) catch _ { fail refuse_row(entries[..at]) }
     }
@@ -74,15 +144,43 @@ fn remainder(heading: Heading, entries: [Entry], goes: [Bool]) -> Draft {
 }
 
 fn entries_in(passages: [Passage]) -> List<Entry> {
+  claim result == entries_of(passages)
+
   passages.flat_map(passage => passage.items.map(item => Entry {
     item,
     optional: passage.optional,
   }))
 }
 
+spec fn plays(segment: Segment, line: Int) -> Bool {
+  any passage in segment.passages {
+    any item in passage.items { item is :clip(clip) and clip.line == line }
+  }
+}
+
+spec fn has_none_of(passages: [Passage], lines: Set<Int>) -> Bool {
+  every passage in passages {
+    every item in passage.items { not (item is :clip(clip) and lines.has(clip.line)) }
+  }
+}
+
 fn kill_in_segment(segment: Segment, lines: Set<Int>, place: Place?) -> Segment {
+  claim if succeeds {
+    result.start == segment.start
+      and result.deadline == segment.deadline
+      and result.ending == segment.ending
+  }
+
+  claim if succeeds {
+    every line in lines { not plays(result, line) }
+  }
+
   var stories = List<Draft>(), kills = List<Kill>()
   for passages in segment.passages.chunks_by(passage => passage.heading.line) {
+    invariant every story in stories {
+      every entry in story.entries { not is_killed(entry, lines) }
+    }
+
     heading = passages[0].heading
     entries = entries_in(passages)
     items_over = if place is some(from) and from.story_line == heading.line {
@@ -96,6 +194,7 @@ fn kill_in_segment(segment: Segment, lines: Set<Int>, place: Place?) -> Segment 
     stories.push(remainder(heading, entries, goes))
   }
 
+  prove every story in stories { has_none_of(story.passages(), lines) }
   Segment(segment.start, stories, segment.deadline, segment.ending, kills)
 }
 
@@ -117,11 +216,33 @@ fn find_clip(clips: Set<Int>, name: Str) -> Int? {
   if clips.has(line) { line } else { none }
 }
 
+spec fn is_over(line: Int, place: Place?) -> Bool { place is some(from) and line < from.line }
+
 // Leaves out the clips that are over.
 fn lines_to_kill(segments: [Segment], names: [Text], place: Place?) -> Set<Int> {
+  claim if succeeds {
+    every name in names {
+      name.parse_digits(10) is some(line) and (is_over(line, place) or result.has(line))
+    }
+  }
+
+  claim if succeeds {
+    every line in result {
+      not is_over(line, place) and any name in names { name.parse_digits(10) == line }
+    }
+  }
+
   clips = clip_lines(segments)
   var lines = Set<Int>()
-  for name in names {
+  for at, name in names {
+    invariant every done in names[..at] {
+      done.parse_digits(10) is some(found) and (is_over(found, place) or lines.has(found))
+    }
+
+    invariant every found in lines {
+      not is_over(found, place) and any given in names { given.parse_digits(10) == found }
+    }
+
     line = find_clip(clips, name)
       else fail Refusal { message: "--kill: line {name} has to be a @clip" }
     if place is not some(from) or line >= from.line { lines.add(line) }
@@ -132,6 +253,19 @@ fn lines_to_kill(segments: [Segment], names: [Text], place: Place?) -> Set<Int> 
 
 // Takes the values of --kill. Nothing above the place changes, so it's still found as before.
 pub fn apply(segments: [Segment], names: [Text], place: Place?) -> List<Segment> {
+  claim if succeeds {
+    result.size == segments.size and every at in 0..segments.size {
+      result[at].start == segments[at].start and result[at].deadline == segments[at].deadline
+    }
+  }
+
+  claim if succeeds {
+    every name in names {
+      name.parse_digits(10) is some(line)
+        and (is_over(line, place) or every segment in result { not plays(segment, line) })
+    }
+  }
+
   lines = lines_to_kill(segments, names, place)
   segments.map(segment => kill_in_segment(segment, lines, place))
 }

@@ -13,7 +13,7 @@ import ./plan { Plan, available_time }
 import ./prompter
 import ./report
 import ./retiming { Position, Retiming }
-import ./script { Segment }
+import ./script { Place, Script, Segment }
 
 // Times a marked news script, gives each story its latest start, and proposes drops.
 data Options {
@@ -77,20 +77,41 @@ spec fn covers(plans: [Plan], segments: [Segment]) -> Bool {
   plans.map(plan => plan.segment) == segments
 }
 
+// Returns none if there's nothing to kill, which saves copying the script.
+fn after_kills(script: Script, names: [Text], place: Place?) -> List<Segment>? {
+  claim if succeeds { (result is none) == names.is_empty() }
+  claim if succeeds and result is some(segments) {
+    kills.apply(script.segments, names, place) returned segments
+  }
+
+  if names.is_empty() { return none }
+  kills.apply(script.segments, names, place) catch e {
+    fail Failure { exit: :bad_input, message: e.message }
+  }
+}
+
 fn run(options: Options) -> Exit {
   // The sheet, the prompter copy and the exit code come from the same plans, of every segment
-  // that's left.
+  // that's left after the kills.
   claim before report.write(_, plans, _) {
     any parser.parse(_) returned script {
-      if options.from is some(from) and options.at is some(at) {
-        any Position.new(whole, place, time) returned position {
-          whole == script
-            and place == from
-            and time == at
-            and covers(plans, Retiming(script.segments, position).segments)
-        }
-      } else {
-        covers(plans, script.segments)
+      any after_kills(written, names, above) returned killed {
+        remaining = killed else script.segments
+        written == script
+          and names == options.kill
+          and if options.from is some(from) and options.at is some(at) {
+            any Position.new(whole, place, time) returned position {
+              whole == script
+                and place == from
+                and time == at
+                and above == position.place
+                and any Retiming.new(segments, reached) returned left {
+                  segments == remaining and reached == position and covers(plans, left.segments)
+                }
+            }
+          } else {
+            above is none and covers(plans, remaining)
+          }
       }
     }
   }
@@ -121,14 +142,7 @@ fn run(options: Options) -> Exit {
     none
   }
 
-  killed: List<Segment>? = if options.kill.is_empty() {
-    none
-  } else {
-    kills.apply(script.segments, options.kill, position?.place) catch e {
-      fail Failure { exit: :bad_input, message: e.message }
-    }
-  }
-
+  killed = after_kills(script, options.kill, position?.place)
   remaining = killed else script.segments
   retimed = position.map(reached => Retiming(remaining, reached))
   plans = (retimed?.segments else remaining).map(segment => Plan(segment))
