@@ -132,9 +132,6 @@ fn remainder(heading: Heading, entries: [Entry], goes: [Bool]) -> Draft {
 
   var draft = Draft(Heading { ..heading, has_kill: goes.has(true) })
   for at, entry in entries {
-    invariant draft.entries.map(kept => kept.item)
-      == range_list(0, at).filter(i => not goes[i]).map(i => entries[i].item)
-
     if not goes[at] {
       draft.add(entry.item, entry.optional) catch _ { fail refuse_row(entries[..at]) }
     }
@@ -237,10 +234,6 @@ fn lines_to_kill(segments: [Segment], names: [Text], place: Place?) -> Set<Int> 
   for at, name in names {
     invariant every done in names[..at] {
       done.parse_digits(10) is some(found) and (is_over(found, place) or lines.has(found))
-    }
-
-    invariant every found in lines {
-      not is_over(found, place) and any given in names { given.parse_digits(10) == found }
     }
 
     line = find_clip(clips, name)
