@@ -21,6 +21,11 @@ expect_exit 1 "$PROGRAM" script --from Prices --at 18:01:55 > retimed
 sed -n '/^    18:01:55 to/,/^    Fits/p' "$project/README.md" | sed 's/^    //' > section
 sed -n 3,8p retimed | diff section -
 
+# And of the one with a kill.
+expect_exit 1 "$PROGRAM" script --kill 18 > killed
+sed -n '/^## Killing/,/^    Fits/p' "$project/README.md" | sed -n '/^    18:00:00 to/,$s/^    //p' > section
+sed -n 3,12p killed | diff section -
+
 # The prompter copy is saved despite the overrun, and has none of the drops.
 grep -q 'Siobhan {shiv-AWN} Reid' copy
 expect_exit 1 grep -iE 'shopkeeper|inflation|otter' copy

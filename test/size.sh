@@ -20,6 +20,14 @@ check() {
 
 check '' '@story S\nA: 21 {hint}' 1 'OVERRUN of 198,200 seconds.'
 check '@story S\nA: Look' '@clip 0:01' 1 'OVERRUN of 98,201 seconds.'
+
+# The first 20,000 of those clips are killed, and the rest keep their introduction.
+kills=$(awk 'BEGIN { for (line = 5; line < 20005; line++) print "--kill", line }')
+"$PROGRAM" script --prompter copy $kills > sheet || [ $? = 1 ]
+[ "$(grep -c 'saves 0:01.0 - S$' sheet)" -eq 20000 ]
+[ "$(tail -n 1 sheet)" = 'OVERRUN of 78,201 seconds.' ]
+grep -q 'A: Look' copy
+
 check '@story S\nA:' 'one [long] paragraph' 1 'OVERRUN of 198,200 seconds.'
 check '@story S\nA: [x' 'B: one\nlong] paragraph [x' 1 'OVERRUN of 98,200 seconds.' ']'
 check '@story S\nA: [x' 'x] one: é [x' 1 'OVERRUN of 198,200 seconds.' ']'
@@ -30,6 +38,12 @@ check '@story S' 'A: Look\n@optional 1\n@clip 0:09\n@end' 0 'On time.'
 "$PROGRAM" script --prompter copy --from 200004 --at 18:00:00 > sheet
 [ "$(grep -c '^  back in' sheet)" -eq 180 ]
 [ "$(grep -c '^  priority' sheet)" -eq 49820 ]
+[ "$(grep -c CLIP copy)" -eq 180 ]
+
+# Killing the first of those makes room for one more.
+"$PROGRAM" script --prompter copy --from 200004 --at 18:00:00 --kill 200006 > sheet
+grep -q '^  line 200006, saves 0:10.0 - S$' sheet
+[ "$(grep -c '^  priority' sheet)" -eq 49819 ]
 [ "$(grep -c CLIP copy)" -eq 180 ]
 
 # A title that 100,000 stories share is refused, and the last of them is reached by its line.
