@@ -1,9 +1,9 @@
 # Notes
 
 ## Open questions
-- **Does a killed clip's introduction go with it?** The ticket doesn't say, and none of its cases has
-  one. It does, by rule 3, unless another clip still needs it. The kill's saving includes it, but
-  its line on the sheet has no "(clip and introduction)".
+- **Does a killed clip's introduction go with it?** The ticket doesn't say, and none of its cases
+  has one. It does, by rule 3, unless another clip still needs it. The kill's saving includes it,
+  but its line on the sheet has no "(clip and introduction)".
 - **Can a clip be killed once its introduction has been read, or its passage has begun?** Yes, since
   that's when a clip is found not to play, and the ticket makes its line a place. Rule 3 is kept for
   what's left, and the rest of the passage stays.

@@ -2,7 +2,7 @@
 import server/scenarios {
   CommandResult, check_all_or_nothing, read_file, read_file_bytes, run_command, write_file,
 }
-import ./model { Bulletin, Model }
+import ./model { Bulletin, Model, row_with_optional_middle }
 
 // ANNA takes half a second a word.
 const bulletin = """
@@ -815,11 +815,8 @@ test "a bad kill names its option and its line, and nothing is written" with sce
   })
 }
 
-test "a run with kills has the model's exit code, sheet and saved copy" (
-  generated: Bulletin,
-  bits: u16,
-) with scenarios {
-  whole = Model(generated)
+fn compare_run_with_kills(scripted: Bulletin, bits: u16) {
+  whole = Model(scripted)
   killed = whole.pick_clips(bits)
   command = "- --prompter old.txt" + killed.reversed().map(line => " --kill {line}").join("")
   with_tool(() => {
@@ -833,4 +830,15 @@ test "a run with kills has the model's exit code, sheet and saved copy" (
       == CommandResult { exit_code: if model.overruns { 1 } else { 0 }, stdout: model.sheet }
     expect read_file("old.txt") == model.prompter_copy()
   })
+}
+
+test "a run with kills has the model's exit code, sheet and saved copy" (
+  generated: Bulletin,
+  bits: u16,
+) with scenarios {
+  compare_run_with_kills(generated, bits)
+}
+
+test "the kills in a row of clips are refused where the model's are" with scenarios {
+  compare_run_with_kills(row_with_optional_middle(), u16(each(1..8)))
 }

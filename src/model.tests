@@ -615,6 +615,18 @@ test "every story of two parts and a clip matches the model when it's retimed" {
   }
 }
 
+// Generated scripts seldom have a kill that's refused, as that of this one's first clip is.
+pub fn row_with_optional_middle() -> Bulletin {
+  story: Story = [
+    (:talk(:anna, 0), :required),
+    (:clip(1), :required),
+    (:clip(2), :optional(1, false)),
+    (:clip(3), :required),
+  ]
+
+  Bulletin { start: 0, stretches: [Stretch { stories: [story], share: 150, break_seconds: 0 }] }
+}
+
 fn any_marking() -> Marking { each(Marking.required, :optional(1, false), :as_before) }
 
 test "every choice of kills from an introduction, a part and two clips matches the model" {
