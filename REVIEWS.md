@@ -87,3 +87,97 @@ Each of these follows README.md or NOTES.md, but could hurt on air. All were run
    one", and `6.30 to 7.30pm` begins "six point three zero". A minus after `/` or a single quote
    isn't timed or spelled, as in `23°F/-5°C`.
 10. **`--prompter` replaces any file that has no markers,** such as a story that isn't marked yet.
+
+## 2027-01-09, at 533377d
+A second look, where the review above didn't go. Five small bugs, all in reading words and titles.
+None loses data. No code has changed since that review, so its three still stand.
+
+### What was tried
+- 10,000 paragraphs, each plain, with hints and directions between its words, and then rewrapped at
+  random with CRLF and notes. The times and the words on the prompter never changed.
+- 40,000 copies of the example with lines added, moved or deleted, under random kills and places.
+  About 6,900 were accepted. None panicked, and no refusal wrote anything.
+- 82,000 numbers, ordinals, years and clock times against a speller written for this review. All
+  agreed, and so did their total time. About 150 other figures and wrapped lines were read by eye.
+- Titles with wide, joined and unseen characters. Options in any order and given twice, and file
+  names that aren't UTF-8. 120 runs saving one prompter copy at once, which left it whole.
+- 50,000 segments with 20,000 kills, 2,000 presenters, a million digits, and 200,000 directions
+  inside one sum. Each took under a second.
+
+### Bugs
+Put each input in this script, in place of its words unless it is a marker:
+
+    @presenter ANNA 60
+    @presenter BEN 60
+    @start 18:00:00
+    @story S
+    ANNA: Open 9am-5pm
+    @finish 18:00:05
+
+**1. A range of times is mistimed if its first end has am or pm.** As it stands, that script should
+say "OVERRUN of 1 second", as it does for `9am to 5pm`. README.md lists clock times and ranges, and
+NOTES.md says that a dash between figures is "to". It said "On time", and `--spell-figures` wrote
+"nine am-five pm". `9.30am-5.30pm` goes the same way, though `9-5pm` is right.
+
+NOTES.md also makes 6.30 a time if am or pm "follows the other end of its dash". These are timed
+long:
+
+| Written | Should be | Was |
+|-|-|-|
+| `11.30am-1.15` | eleven thirty am to one fifteen | eleven thirty am-one point one five |
+| `6.30-7:30pm` | six thirty to seven thirty pm | six point three zero to seven thirty pm |
+
+**2. An ordinary sentence is refused if its line begins with a presenter's name and a bracket.**
+
+    ANNA: One man,
+    Ben (42) told us: never again.
+
+That should be nine words of ANNA's, as it is on one line. NOTES.md only refuses a line that starts
+with capitals and a colon, and README.md ends its list with "That's all that is caught". It exited
+with 2 and "write this presenter's name as BEN:", which would give the words to the wrong reader.
+`Over to` with `Ben: he has more` on the next line is refused too. A test asks for that one, but
+neither page mentions it, and README.md gives `Over to Ben:` as speech.
+
+**3. `--from` doesn't take a title as the sheet prints it, if it has an unseen direction mark.** Text
+that's pasted from the web can have one. Write `@story Gaza` with U+200E after it, and the sheet
+prints just `Gaza`. NOTES.md says that `--from Gaza --at 18:00:01` should then work, but it exited
+with 2 and `no story is called "Gaza"`. If two stories are called `Headlines` and the second has the
+mark, their rows read the same, so `--from Headlines` should be refused. It retimed from the first
+with no warning.
+
+**4. Some fractions and plurals are worded wrongly, and timed a word long.** README.md lists ½ and
+decades, and NOTES.md says that they "are expanded as they're said". Under `--spell-figures`:
+
+| Written | Should be | Was |
+|-|-|-|
+| `½ a million` | half a million | a half a million |
+| `½ an hour` | half an hour | a half an hour |
+| `a ½ hour` | a half hour | a a half hour |
+| `1000s of people` | thousands of people, or left as `£1000s` is | one thousands of people |
+
+**5. A marker in brackets is refused on a marker's line.** Add `@clip 0:10 Rescue [was @clip 0:30]`.
+It should be a clip of 0:10, since NOTES.md refuses a marker in the middle of a line "unless it's in
+brackets". It exited with 2 and "@clip has to be at the start of a line". The same brackets are
+accepted in a paragraph.
+
+### For the owner to decide
+All were run, and none is against README.md or NOTES.md.
+
+1. **Retiming from a drop's own line can put its clip on air with no introduction.** The example's
+   sheet drops Otters as "line 36". Give `--from 36 --at 18:03:40`, and the introduction above that
+   line counts as read, though it was never on the prompter. The clip is `back in`, the new copy has
+   it with no words, and the overrun grows from 1 second to 26. Should that be refused or flagged?
+2. **A break's return time is taken for its length.** With `@break 18:02:10 18:03:40` in the
+   example, the break lasts eighteen hours, and the overrun becomes "Fits, with 21,441 seconds to
+   fill", with exit code 0. Should a break's length have a limit?
+3. **A camera direction keeps a dropped story on the prompter.** Begin a story with `[CAM 2]` on its
+   own line, as the example's first does, and then an introduction and an optional clip. Drop or
+   kill the clip, and the row says `0:00.0`, not `dropped` or `killed`. The heading and `[CAM 2]`
+   are still prompted.
+4. **Spelling can change a figure's meaning.** `between £3 and £4m` is "between three pounds and four
+   million pounds", and `£3 to 4 million` is "three pounds to four million". A line of a list such
+   as `-200 jobs go` is "minus two hundred jobs go".
+5. **More everyday figures are worded badly or timed short.** `US$5bn` is "US five billion dollars",
+   `A$20` is "A twenty dollars", and `the '00s` is "the 'zero zeros". `9 January` has no "the" or
+   "of". `20℃` and `20ºC` look like `20°C`, but have no "degrees".
+6. **`--prompter out > out` loses the sheet with no warning.** The file ends up with only the copy.
