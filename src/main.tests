@@ -314,6 +314,17 @@ test "no file with markings is replaced, wherever the script comes from" with sc
   })
 }
 
+test "a script whose lines end in carriage returns isn't replaced" with scenarios {
+  script = "// The late news\n@presenter ANNA 60\n@start 18:00:00\n@story Floods\n"
+    + "ANNA: Good evening.\n@finish 18:00:02\n"
+  with_tool(() => {
+    write_file("mac.txt", script.replace("\n", "\r"))
+    expect run_command("- --prompter mac.txt", input: script)
+      == CommandResult { exit_code: 2, stderr: "backtime: --prompter would overwrite a script\n" }
+    expect read_file("mac.txt") == script.replace("\n", "\r")
+  })
+}
+
 test "whatever fails, the prompter copy is the old one or the new one" with scenarios {
   with_tool(() => check_all_or_nothing("news.txt --prompter old.txt"))
 }
