@@ -25,6 +25,7 @@
 10. When I retime, what's over is never timed, dropped or prompted again, and a passage that has
     begun is never cut off. Rules 3 to 7 hold for what's left.
 11. A killed clip is never timed or prompted. Rules 3 to 7 hold for what remains.
+12. The prompter copy never replaces a script.
 
 ## Other rules
 Timing
@@ -145,7 +146,8 @@ Scripts and files
   every paragraph, has a cue for each clip and picture sequence, and leaves out the heading of a
   story that's wholly dropped.
 - The prompter copy replaces an existing file, unless a line of that begins with a marker. So it
-  never replaces a script or a part of one, even one that was piped in.
+  never replaces a script or a part of one, even one that was piped in. That file may be in UTF-8,
+  UTF-16 or Latin-1, and its lines may end in LF, CR, VT, FF, U+0085, U+2028 or U+2029.
 - `--spell-figures` writes the words that were timed. A hint or a direction inside an amount comes
   after it, so `£3 [GFX] million` is "three million pounds [GFX]". A paragraph whose time would
   change stays as it's written.
