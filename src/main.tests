@@ -853,3 +853,70 @@ test "a run with kills has the model's exit code, sheet and saved copy" (
 test "the kills in a row of clips are refused where the model's are" with scenarios {
   compare_run_with_kills(row_with_optional_middle(), u16(each(1..8)))
 }
+
+// The report is on line 6, and the goals are on lines 11, 13 and 16.
+const report_and_goals = """
+  @presenter ANNA 60
+  @start 18:00:00
+  @story Floods
+  ANNA: Here is Jo.
+  @optional 1 Report
+  @clip 0:50 River
+  That was her report.
+  @end
+  @story Sport
+  ANNA: Here are the goals.
+  @clip 0:20 City
+  @optional 3 Second
+  @clip 0:15 United
+  @end
+  @optional 2 Third
+  @clip 0:12 Rovers
+  @end
+  @finish 18:00:44
+  """
+
+test "the words about a killed clip go with its passage" with scenarios {
+  sheet = """
+    18:00:00 to 18:00:44 (Finish)
+    Story   Written    Kept  Latest start  If uncut
+    Floods   0:00.0  killed      18:00:05  17:59:53
+    Sport    0:51.0  0:39.0      18:00:05  17:59:53
+    Killed:
+      line 6, saves 0:57.0 - Floods: River (and its passage)
+    As written it's 7 seconds over. Drop:
+      priority 2, line 15, saves 0:12.0 - Sport: Third
+    Fits, with 5 seconds to fill.
+
+    """
+  with_tool(() => {
+    expect run_command("- --kill 6 --prompter out.txt", input: report_and_goals)
+      == CommandResult { stdout: sheet }
+    expect read_file("out.txt") is some(text) and text.starts_with("== Sport ==\n")
+  })
+}
+
+test "the words about a killed clip go even if its introduction has been read" with scenarios {
+  sheet = """
+    18:00:19 to 18:00:44 (Finish)
+    Story          Written    Kept  Latest start  If uncut       Due
+    Floods (rest)   0:00.0  killed      18:00:20  17:59:53  18:00:19
+    Sport           0:51.0  0:24.0      18:00:20  17:59:53  18:00:19
+    Killed:
+      line 6, saves 0:54.0 - Floods: River (and its passage)
+    As written it's 26 seconds over. Drop:
+      priority 2, line 15, saves 0:12.0 - Sport: Third
+      priority 3, line 12, saves 0:15.0 - Sport: Second
+    Changes from the plan:
+      now out, line 12 - Sport: Second
+    Fits, with 1 second to fill.
+
+    """
+  with_tool(() => {
+    expect run_command(
+      "- --kill 6 --from 6 --at 18:00:19 --prompter out.txt",
+      input: report_and_goals,
+    ) == CommandResult { stdout: sheet }
+    expect read_file("out.txt") is some(text) and text.starts_with("== Sport ==\n")
+  })
+}
