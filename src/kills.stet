@@ -1,6 +1,6 @@
 // Takes killed clips out of a script, with the introductions that only they need.
 import ./draft { Draft, Entry, entries_of, introduces, is_clip, is_spoken }
-import ./passage { Heading, Passage }
+import ./passage { Heading, Optional, Passage }
 import ./script { Kill, Place, Segment }
 
 // The message names the option and the line.
@@ -22,6 +22,15 @@ spec fn leads_to_kills(entries: [Entry], words: Int, at: Int, lines: Set<Int>) -
   words <= at
     and is_row_killed(entries, words, lines)
     and any clip in at + 1..entries.size { introduces(entries, words, clip) }
+}
+
+// It's the marking of an optional passage that has clips, and all of those are killed.
+spec fn is_passage_killed(entries: [Entry], optional: Optional?, lines: Set<Int>) -> Bool {
+  optional is not none
+    and (any entry in entries { entry.optional == optional and is_clip(entry) })
+    and every entry in entries {
+      if entry.optional == optional and is_clip(entry) { is_killed(entry, lines) }
+    }
 }
 
 // Finds the last clip that the entry at `words` introduces, if every one of them is killed.
@@ -78,6 +87,11 @@ fn losses(entries: [Entry], lines: Set<Int>, items_over: Size) -> List<Bool> {
         any other in 0..entries.size { introduces(entries, words, other) and not result[other] }
       }
     }
+  }
+
+  // Nothing still to come of an optional passage outlasts its clips.
+  claim every at in items_over..entries.size {
+    if is_passage_killed(entries, entries[at].optional, lines) { result[at] }
   }
 
   var goes = entries.map(entry => is_killed(entry, lines))

@@ -524,6 +524,16 @@ fn check_clips_and_introductions(whole: Model, killed: [Int], place: Int, prompt
   }
 }
 
+fn check_killed_passages(whole: Model, killed: [Int], place: Int, prompted: Str) {
+  parts = whole.sections.flat_map(section => parts_of(section.stories))
+  for placed in parts {
+    clips = clip_lines(marked_with(parts, placed.mark else continue))
+    if not clips.is_empty() and clips.all(line => line >= place and killed.has(line)) {
+      expect not placed.texts().any(text => prompted.contains(text))
+    }
+  }
+}
+
 // A place of 0 means that it isn't retimed.
 fn compare_kills_with_model(whole: Model, killed: [Int], place: Int, share: u8) {
   script = parser.parse(whole.source())
@@ -549,6 +559,7 @@ fn compare_kills_with_model(whole: Model, killed: [Int], place: Int, share: u8) 
   expect report.write(script, plans, retimed) == model.sheet
   expect prompted == model.prompter_copy()
   check_clips_and_introductions(whole, killed, place, prompted)
+  check_killed_passages(whole, killed, place, prompted)
 }
 
 test "kills match a plain model, from the top and from every place" (
@@ -629,6 +640,18 @@ pub fn row_with_optional_middle() -> Bulletin {
 
 fn any_marking() -> Marking { each(Marking.required, :optional(1, false), :as_before) }
 
+// The story has up to three clips.
+fn compare_every_choice_of_kills(story: Story) {
+  next: Story = [(:talk(:ben, 0), :optional(1, true))]
+  stretch = Stretch { stories: [story, next], share: 120, break_seconds: 0 }
+  whole = Model(Bulletin { start: 0, stretches: [stretch] })
+  for bits in 1..8 {
+    for place in [0] + whole.places() {
+      compare_kills_with_model(whole, whole.pick_clips(u16(bits)), place, 100)
+    }
+  }
+}
+
 test "every choice of kills from an introduction, a part and two clips matches the model" {
   set_time_limit(120s)
   story: Story = [
@@ -638,14 +661,22 @@ test "every choice of kills from an introduction, a part and two clips matches t
     (:clip(2), any_marking()),
   ]
 
-  next: Story = [(:talk(:ben, 0), :optional(1, true))]
-  stretch = Stretch { stories: [story, next], share: 120, break_seconds: 0 }
-  whole = Model(Bulletin { start: 0, stretches: [stretch] })
-  for bits in 1..8 {
-    for place in [0] + whole.places() {
-      compare_kills_with_model(whole, whole.pick_clips(u16(bits)), place, 100)
-    }
-  }
+  compare_every_choice_of_kills(story)
+}
+
+test "every choice of kills from three clips with parts between them matches the model" {
+  set_time_limit(120s)
+  after = each(Part.talk(:ben, 0), :pictures(1, [:direction]))
+  story: Story = [
+    (:talk(:anna, 2), :required),
+    (:clip(3), each(Marking.required, :optional(2, false))),
+    (after, any_marking()),
+    (:clip(2), any_marking()),
+    (after, :as_before),
+    (:clip(4), each(Marking.required, :as_before)),
+  ]
+
+  compare_every_choice_of_kills(story)
 }
 
 // Generated stories seldom add up to a whole second from fractions.
