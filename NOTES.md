@@ -1,12 +1,12 @@
 # Notes
 
 ## Open questions
+- **Do the words after a passage's last clip go, if an earlier clip of it is killed above the
+  place?** They stay. That kill is ignored, so the clip counts as played, and the passage has a clip
+  that isn't killed. The other way would be to count it for this purpose alone.
 - **Does a killed clip's introduction go with it?** The ticket doesn't say, and none of its cases
   has one. It does, by rule 3, unless another clip still needs it. The kill's saving includes it,
   but its line on the sheet has no "(clip and introduction)".
-- **Can a clip be killed once its introduction has been read, or its passage has begun?** Yes, since
-  that's when a clip is found not to play, and the ticket makes its line a place. Rule 3 is kept for
-  what's left, and the rest of the passage stays.
 - **What if the first clip of a row is killed, and the next is optional by itself?** That one takes
   the introduction into its passage. If it can't, as when a third clip has to stay, the kill is
   refused. The other way would be to ignore its `@optional`.
@@ -23,9 +23,10 @@
    prompted as speech.
 9. Spelling the figures never changes how long a paragraph takes to read.
 10. When I retime, what's over is never timed, dropped or prompted again, and a passage that has
-    begun is never cut off. Rules 3 to 7 hold for what's left.
+    begun is never cut off, except by rule 13. Rules 3 to 7 hold for what's left.
 11. A killed clip is never timed or prompted. Rules 3 to 7 hold for what remains.
 12. The prompter copy never replaces a script.
+13. Nothing still to come of an optional passage is timed or prompted once all its clips are killed.
 
 ## Other rules
 Timing
@@ -73,9 +74,12 @@ Retiming
   make a whole one. A dropped story is due when the next one is.
 
 Kills
+- A clip can be killed even once its introduction has been read, or its passage has begun.
 - An introduction goes when every clip that shares it is killed, and so does whatever lies between
   it and the last of them. Each kill saves its clip and what goes just above it, so the introduction
   counts toward the first. What's above the place is over, and saves nothing.
+- When a passage goes with its clips, what follows the last of them counts toward that one. Its line
+  ends in `(and its passage)`, even if the passage held nothing else.
 - What remains is marked as it would be if the killed lines were deleted, and a kill is refused if
   that script would be. So a clip that's now the first after an introduction that has been read has
   to stay.

@@ -1,4 +1,4 @@
-// Takes killed clips out of a script, with the introductions that only they need.
+// Takes killed clips out of a script, with the introductions and the passages that only they need.
 import ./draft { Draft, Entry, entries_of, introduces, is_clip, is_spoken }
 import ./passage { Heading, Optional, Passage }
 import ./script { Kill, Place, Segment }
@@ -33,6 +33,25 @@ spec fn is_passage_killed(entries: [Entry], optional: Optional?, lines: Set<Int>
     }
 }
 
+fn killed_passages(entries: [Entry], lines: Set<Int>) -> Set<Optional> {
+  claim every optional: Optional {
+    result.has(optional) == is_passage_killed(entries, optional, lines)
+  }
+
+  var with_kill = Set<Optional>(), with_clip_left = Set<Optional>()
+  for entry in entries {
+    if is_clip(entry) and entry.optional is some(optional) {
+      if is_killed(entry, lines) { with_kill.add(optional) } else { with_clip_left.add(optional) }
+    }
+  }
+
+  with_kill.difference(with_clip_left)
+}
+
+fn is_in(entry: Entry, passages: Set<Optional>) -> Bool {
+  entry.optional is some(optional) and passages.has(optional)
+}
+
 // Finds the last clip that the entry at `words` introduces, if every one of them is killed.
 fn end_of_killed_row(entries: [Entry], words: Size, lines: Set<Int>) -> Int? {
   require words < entries.size
@@ -59,14 +78,15 @@ fn end_of_killed_row(entries: [Entry], words: Size, lines: Set<Int>) -> Int? {
   last
 }
 
-// Says of each of a story's entries whether it goes. An introduction that has been read can't.
+// Says of each of a story's entries whether it goes. What's above the place can't.
 fn losses(entries: [Entry], lines: Set<Int>, items_over: Size) -> List<Bool> {
   claim result.size == entries.size
   claim every at in 0..entries.size {
     result[at]
       == (is_killed(entries[at], lines)
         or (at >= items_over
-          and any words in 0..entries.size { leads_to_kills(entries, words, at, lines) }))
+          and (is_passage_killed(entries, entries[at].optional, lines)
+            or any words in 0..entries.size { leads_to_kills(entries, words, at, lines) })))
   }
 
   // No other clip goes, and none is left without its introduction.
@@ -94,14 +114,19 @@ fn losses(entries: [Entry], lines: Set<Int>, items_over: Size) -> List<Bool> {
     if is_passage_killed(entries, entries[at].optional, lines) { result[at] }
   }
 
-  var goes = entries.map(entry => is_killed(entry, lines))
+  passages = killed_passages(entries, lines)
+  var goes = List.filled_by(entries.size, at => {
+    is_killed(entries[at], lines) or (at >= items_over and is_in(entries[at], passages))
+  })
+
   for words in 0..entries.size {
     invariant goes.size == entries.size
     invariant every at in 0..entries.size {
       goes[at]
         == (is_killed(entries[at], lines)
           or (at >= items_over
-            and any done in 0..words { leads_to_kills(entries, done, at, lines) }))
+            and (is_passage_killed(entries, entries[at].optional, lines)
+              or any done in 0..words { leads_to_kills(entries, done, at, lines) })))
     }
 
     last = end_of_killed_row(entries, words, lines) else continue
@@ -111,14 +136,22 @@ fn losses(entries: [Entry], lines: Set<Int>, items_over: Size) -> List<Bool> {
   goes
 }
 
-// Whatever else goes is counted toward the next clip.
-fn list_kills(story: Str, entries: [Entry], goes: [Bool]) -> List<Kill> {
+// What follows a passage's last clip is counted toward that one, and whatever else goes toward the
+// next.
+fn list_kills(story: Str, entries: [Entry], goes: [Bool], lines: Set<Int>) -> List<Kill> {
+  passages = killed_passages(entries, lines)
   var kills = List<Kill>(), saving = 0
   for at, entry in entries {
     if not goes[at] { continue }
     saving += entry.item.length()
     if entry.item is :clip(clip) {
       kills.push(Kill { story, clip, saving: replace(edit saving, 0) })
+    }
+
+    if is_in(entry, passages) and entries.get(at + 1)?.optional != entry.optional {
+      edit last = kills[kills.size - 1]
+      last.saving += replace(edit saving, 0)
+      last.takes_passage = true
     }
   }
 
@@ -201,7 +234,7 @@ fn kill_in_segment(segment: Segment, lines: Set<Int>, place: Place?) -> Segment 
     }
 
     goes = losses(entries, lines, items_over)
-    kills.append(list_kills(heading.title, entries, goes))
+    kills.append(list_kills(heading.title, entries, goes, lines))
     stories.push(remainder(heading, entries, goes))
   }
 

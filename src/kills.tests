@@ -65,10 +65,24 @@ test "what's above the place is neither killed nor saved" {
   expect outline(killed(story, "7", from: each(3, 4, 5, 7, 8))) == [(0, 1)]
 }
 
-test "the rest of a passage that has begun stays after a kill" {
+test "the rest of a passage goes with its only clip, even if it has begun" {
   story = "@optional 1\nA: a\n@clip 0:10\nb c\n@end"
-  expect outline(killed(story, "6", from: 5)) == [(1, 2)]
-  expect outline(killed(story, "6", from: 6)) == [(0, 2)]
+  expect outline(killed(story, "6", from: 5)) == [(0, 0)]
+  expect outline(killed(story, "6", from: 6)) == [(0, 0)]
+  expect savings(killed(story, "6", from: 5)) == [(6, 13)]
+  expect savings(killed(story, "6", from: 6)) == [(6, 12)]
+}
+
+test "a passage stays if one of its clips isn't killed, or is above the place" {
+  story = "@optional 1\nA: a\n@clip 0:10\n@clip 0:20\nb c\n@end"
+  expect outline(killed(story, "7")) == [(1, 13)]
+  expect outline(killed(story, "6", from: 6)) == [(0, 22)]
+  expect outline(killed(story, each("7", "6 7"), from: 7)) == [(0, 2)]
+}
+
+test "what follows a passage's last clip counts toward it, and not toward the next in the row" {
+  story = "A: a\n@clip 0:10\n@optional 1\n@clip 0:20\n@pictures 0:04\n@end\n@end\n@clip 0:30"
+  expect savings(killed(story, "5 7 11")) == [(5, 11), (7, 24), (11, 30)]
 }
 
 test "only a clip's line can be killed, even above the place" {

@@ -697,7 +697,7 @@ test "a kill changes only its own section, however often it's given" with scenar
   })
 }
 
-test "a drop doesn't save the time of a clip that's killed" with scenarios {
+test "a passage whose clip is killed is neither a drop nor a change" with scenarios {
   sheet = """
     The Six
 
@@ -711,13 +711,11 @@ test "a drop doesn't save the time of a clip that's killed" with scenarios {
     Fits, with 2 seconds to fill.
 
     18:01:30 to 18:02:30 (Finish)
-    Story   Written     Kept  Latest start  If uncut
-    Sport    0:59.0   0:59.0      18:01:31  18:01:28
-    Otters   0:03.0  dropped      18:02:30  18:02:27
+    Story   Written    Kept  Latest start  If uncut
+    Sport    0:59.0  0:59.0      18:01:31  18:01:31
+    Otters   0:00.0  killed      18:02:30  18:02:30
     Killed:
-      line 21, saves 0:12.0 - Otters: Riverbank
-    As written it's 2 seconds over. Drop:
-      priority 2, line 20, saves 0:03.0 - Otters: Cubs
+      line 21, saves 0:15.0 - Otters: Riverbank (and its passage)
     Fits, with 1 second to fill.
 
     """

@@ -367,9 +367,20 @@ fn introduced_by(parts: [Placed], words: Int) -> List<Int> {
   clip_lines(parts[words + 1..].split_where(placed => placed.part.is_spoken()).list()[0])
 }
 
+// The clips of a part's optional passage, if they're all killed.
+fn killed_with_passage(parts: [Placed], placed: Placed, lines: [Int]) -> List<Int> {
+  clips = clip_lines(marked_with(parts, placed.mark else return []))
+  if clips.all(line => lines.has(line)) { clips } else { [] }
+}
+
 // The line of the kill that takes a part with it, if there's one.
 fn killer(parts: [Placed], at: Int, lines: [Int]) -> Int? {
   if lines.has(parts[at].line) { return parts[at].line }
+  clips = killed_with_passage(parts, parts[at], lines)
+  if clips.last() is some(last) {
+    return clips.first_where(line => line > parts[at].line) else last
+  }
+
   row = introduced_by(parts, try parts[..at + 1].find_last_where(placed => placed.part.is_spoken()))
   if row.all(line => lines.has(line)) {
     row.first_where(line => line > parts[at].line)
@@ -401,7 +412,9 @@ fn PlacedStory.after_kills(self, lines: [Int], place: Int) -> PlacedStory {
   }
 
   for line, ticks in saved {
-    story.kills.add("  line {line}, saves {model_length(ticks)} - {@title}: of {line}\n")
+    is_last = @parts.any(placed => killed_with_passage(@parts, placed, lines).last() == line)
+    note = if is_last { " (and its passage)" } else { "" }
+    story.kills.add("  line {line}, saves {model_length(ticks)} - {@title}: of {line}{note}\n")
   }
 
   story

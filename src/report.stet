@@ -47,8 +47,9 @@ fn labelled(story: Str, label: Str) -> Text {
 }
 
 fn describe_kill(kill: Kill) -> Text {
+  note = if kill.takes_passage { " (and its passage)" } else { "" }
   "  line {kill.clip.line}, saves {show_length(kill.saving)}"
-    + " - {labelled(kill.story, kill.clip.title)}\n"
+    + " - {labelled(kill.story, kill.clip.title)}{note}\n"
 }
 
 fn kill_list(kills: [Kill]) -> Text {

@@ -6,8 +6,13 @@ import ./passage {
 }
 import ./story { Clip }
 
-// A clip that won't play. The saving includes any introduction that goes with it.
-pub data Kill { story: Text, clip: Clip, saving: Length }
+// A clip that won't play. The saving includes whatever goes with it.
+pub data Kill {
+  story: Text,
+  clip: Clip,
+  saving: Length,
+  takes_passage: Bool = false,  // It's the last clip of an optional passage that has none left.
+}
 
 // What's on air between two fixed times. It ends with a break, or with the finish.
 pub type Segment {

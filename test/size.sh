@@ -42,7 +42,7 @@ check '@story S' 'A: Look\n@optional 1\n@clip 0:09\n@end' 0 'On time.'
 
 # Killing the first of those makes room for one more.
 "$PROGRAM" script --prompter copy --from 200004 --at 18:00:00 --kill 200006 > sheet
-grep -q '^  line 200006, saves 0:10.0 - S$' sheet
+grep -q '^  line 200006, saves 0:10.0 - S (and its passage)$' sheet
 [ "$(grep -c '^  priority' sheet)" -eq 49819 ]
 [ "$(grep -c CLIP copy)" -eq 180 ]
 
