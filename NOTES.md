@@ -4,9 +4,6 @@
 - **Do the words after a passage's last clip go, if an earlier clip of it is killed above the
   place?** They stay. That kill is ignored, so the clip counts as played, and the passage has a clip
   that isn't killed. The other way would be to count it for this purpose alone.
-- **Does a killed clip's introduction go with it?** The ticket doesn't say, and none of its cases
-  has one. It does, by rule 3, unless another clip still needs it. The kill's saving includes it,
-  but its line on the sheet has no "(clip and introduction)".
 - **What if the first clip of a row is killed, and the next is optional by itself?** That one takes
   the introduction into its passage. If it can't, as when a third clip has to stay, the kill is
   refused. The other way would be to ignore its `@optional`.
@@ -79,7 +76,8 @@ Kills
   it and the last of them. Each kill saves its clip and what goes just above it, so the introduction
   counts toward the first. What's above the place is over, and saves nothing.
 - When a passage goes with its clips, what follows the last of them counts toward that one. Its line
-  ends in `(and its passage)`, even if the passage held nothing else.
+  ends in `(and its passage)`, even if the passage held nothing else. Any other kill's ends in
+  `(clip and introduction)` if the introduction counts toward it, and so not once that's been read.
 - What remains is marked as it would be if the killed lines were deleted, and a kill is refused if
   that script would be. So a clip that's now the first after an introduction that has been read has
   to stay.

@@ -1,7 +1,7 @@
 // Takes killed clips out of a script, with the introductions and the passages that only they need.
 import ./draft { Draft, Entry, entries_of, introduces, is_clip, is_spoken }
 import ./passage { Heading, Optional, Passage }
-import ./script { Kill, Place, Segment }
+import ./script { Extent, Kill, Place, Segment }
 
 // The message names the option and the line.
 pub data Refusal { message: Text }
@@ -140,18 +140,21 @@ fn losses(entries: [Entry], lines: Set<Int>, items_over: Size) -> List<Bool> {
 // next.
 fn list_kills(story: Str, entries: [Entry], goes: [Bool], lines: Set<Int>) -> List<Kill> {
   passages = killed_passages(entries, lines)
-  var kills = List<Kill>(), saving = 0
+  var kills = List<Kill>(), saving = 0, extent = Extent.clip
   for at, entry in entries {
     if not goes[at] { continue }
     saving += entry.item.length()
+    if is_spoken(entry) { extent = :introduction }
     if entry.item is :clip(clip) {
-      kills.push(Kill { story, clip, saving: replace(edit saving, 0) })
+      kills.push(Kill { story, clip, saving, extent })
+      (saving, extent) = (0, :clip)
     }
 
     if is_in(entry, passages) and entries.get(at + 1)?.optional != entry.optional {
       edit last = kills[kills.size - 1]
-      last.saving += replace(edit saving, 0)
-      last.takes_passage = true
+      last.saving += saving
+      last.extent = :passage
+      (saving, extent) = (0, :clip)
     }
   }
 

@@ -788,7 +788,7 @@ test "a killed clip's introduction is neither timed nor prompted" with scenarios
     Floods   0:17.5  0:17.5      18:00:32  18:00:32
     Prices   0:10.0  0:10.0      18:00:50  18:00:50
     Killed:
-      line 7, saves 0:45.0 - Floods: Flood report
+      line 7, saves 0:45.0 - Floods: Flood report (clip and introduction)
     Changes from the plan:
       back in, line 9 - Floods: Resident
     """
@@ -916,5 +916,51 @@ test "the words about a killed clip go even if its introduction has been read" w
       input: report_and_goals,
     ) == CommandResult { stdout: sheet }
     expect read_file("out.txt") is some(text) and text.starts_with("== Sport ==\n")
+  })
+}
+
+test "a kill's line says whether it takes an introduction or its passage" with scenarios {
+  script = """
+    @presenter ANNA 60
+    @start 18:00:00
+    @story Otters
+    @optional 1 Cubs
+    ANNA: Otters are back.
+
+    Here they are.
+    @clip 0:10 Bank
+    And here are the cubs.
+    @clip 0:12 Holt
+    Lovely.
+    @end
+    @story Seals
+    @optional 2 Pups
+    ANNA: Seals too.
+
+    Look at these.
+    @clip 0:08 Rocks
+    And these.
+    @clip 0:09 Beach
+    Good night.
+    @end
+    @finish 18:00:30
+    """
+  sheet = """
+    18:00:00 to 18:00:30 (Finish)
+    Story   Written    Kept  Latest start  If uncut
+    Otters   0:21.0  0:21.0      18:00:09  18:00:09
+    Seals    0:00.0  killed      18:00:30  18:00:30
+    Killed:
+      line 8, saves 0:13.0 - Otters: Bank (clip and introduction)
+      line 18, saves 0:13.0 - Seals: Rocks (clip and introduction)
+      line 20, saves 0:13.0 - Seals: Beach (and its passage)
+    Changes from the plan:
+      back in, line 4 - Otters: Cubs
+    Fits, with 9 seconds to fill.
+
+    """
+  with_tool(() => {
+    expect run_command("- --kill 8 --kill 18 --kill 20", input: script)
+      == CommandResult { stdout: sheet }
   })
 }

@@ -413,7 +413,20 @@ fn PlacedStory.after_kills(self, lines: [Int], place: Int) -> PlacedStory {
 
   for line, ticks in saved {
     is_last = @parts.any(placed => killed_with_passage(@parts, placed, lines).last() == line)
-    note = if is_last { " (and its passage)" } else { "" }
+    has_introduction = range_of(@parts.size).any(at => {
+      @parts[at].line >= place
+        and introduced_by(@parts, at).first() == line
+        and killer(@parts, at, lines) == line
+    })
+
+    note = if is_last {
+      " (and its passage)"
+    } else if has_introduction {
+      " (clip and introduction)"
+    } else {
+      ""
+    }
+
     story.kills.add("  line {line}, saves {model_length(ticks)} - {@title}: of {line}{note}\n")
   }
 

@@ -5,7 +5,7 @@ import ./clock { Length, show_length, show_time }
 import ./plan { Outcome, Plan }
 import ./passage { Optional, Passage, Priority }
 import ./retiming { Retiming }
-import ./script { Kill, Script }
+import ./script { Extent, Kill, Script }
 
 fn story_row(plan: Plan, first: Size, end: Size, retimed: Retiming?) -> List<Text> {
   heading = plan.segment.passages[first].heading
@@ -46,10 +46,15 @@ fn labelled(story: Str, label: Str) -> Text {
   if label.is_empty() { story } else { "{story}: {label}" }
 }
 
+table describe_extent(extent: Extent) -> Str {
+  :clip         => ""
+  :introduction => " (clip and introduction)"
+  :passage      => " (and its passage)"
+}
+
 fn describe_kill(kill: Kill) -> Text {
-  note = if kill.takes_passage { " (and its passage)" } else { "" }
   "  line {kill.clip.line}, saves {show_length(kill.saving)}"
-    + " - {labelled(kill.story, kill.clip.title)}{note}\n"
+    + " - {labelled(kill.story, kill.clip.title)}{describe_extent(kill.extent)}\n"
 }
 
 fn kill_list(kills: [Kill]) -> Text {

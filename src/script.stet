@@ -6,13 +6,11 @@ import ./passage {
 }
 import ./story { Clip }
 
+// The most that goes with a killed clip. A passage goes with the last of its clips.
+pub type Extent = clip | introduction | passage
+
 // A clip that won't play. The saving includes whatever goes with it.
-pub data Kill {
-  story: Text,
-  clip: Clip,
-  saving: Length,
-  takes_passage: Bool = false,  // It's the last clip of an optional passage that has none left.
-}
+pub data Kill { story: Text, clip: Clip, saving: Length, extent: Extent }
 
 // What's on air between two fixed times. It ends with a break, or with the finish.
 pub type Segment {
