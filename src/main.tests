@@ -964,3 +964,58 @@ test "a kill's line says whether it takes an introduction or its passage" with s
       == CommandResult { stdout: sheet }
   })
 }
+
+test "the first clip of a row is killed, and the next one's passage stays" with scenarios {
+  sheet = """
+    18:00:00 to 18:00:44 (Finish)
+    Story   Written     Kept  Latest start  If uncut
+    Floods   0:57.0  dropped      18:00:13  17:59:16
+    Sport    0:31.0   0:31.0      18:00:13  18:00:13
+    Killed:
+      line 11, saves 0:20.0 - Sport: City
+    As written it's 44 seconds over. Drop:
+      priority 1, line 5, saves 0:57.0 - Floods: Report (clip and introduction)
+    Changes from the plan:
+      back in, line 15 - Sport: Third
+    Fits, with 13 seconds to fill.
+
+    """
+  with_tool(() => {
+    expect run_command("- --kill 11", input: report_and_goals) == CommandResult { stdout: sheet }
+  })
+}
+
+test "the first clip of a row is killed on air, and later passages are still optional"
+    with scenarios {
+  sheet = """
+    18:00:32 to 18:00:44 (Finish)
+    Story         Written    Kept  Latest start  If uncut       Due
+    Sport (rest)   0:27.0  0:15.0      18:00:29  18:00:17  18:00:32
+    Killed:
+      line 11, saves 0:20.0 - Sport: City
+    As written it's 15 seconds over. Drop:
+      priority 2, line 15, saves 0:12.0 - Sport: Third
+    OVERRUN of 3 seconds.
+
+    """
+  with_tool(() => {
+    expect run_command("- --kill 11 --from 11 --at 18:00:32", input: report_and_goals)
+      == CommandResult { exit_code: 1, stdout: sheet }
+  })
+}
+
+test "a dropped passage that a kill makes stay is back in" with scenarios {
+  ending = """
+    As written it's 84 seconds over. Drop:
+      priority 1, line 5, saves 0:57.0 - Floods: Report (clip and introduction)
+      priority 2, line 15, saves 0:12.0 - Sport: Third
+    Changes from the plan:
+      back in, line 12 - Sport: Second
+    OVERRUN of 15 seconds.
+
+    """
+  with_tool(() => {
+    result = run_command("- --kill 11", input: report_and_goals.replace("18:00:44", "18:00:04"))
+    expect result.exit_code == 1 and result.stdout.ends_with(ending)
+  })
+}
