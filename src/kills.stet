@@ -263,6 +263,10 @@ fn find_clip(clips: Set<Int>, name: Str) -> Int? {
   if clips.has(line) { line } else { none }
 }
 
+spec fn is_a_clip(segments: [Segment], name: Str) -> Bool {
+  name.parse_digits(10) is some(line) and any segment in segments { plays(segment, line) }
+}
+
 spec fn is_over(line: Int, place: Place?) -> Bool { place is some(from) and line < from.line }
 
 // Leaves out the clips that are over.
@@ -296,6 +300,9 @@ fn lines_to_kill(segments: [Segment], names: [Text], place: Place?) -> Set<Int> 
 
 // Takes the values of --kill. Nothing above the place changes, so it's still found as before.
 pub fn apply(segments: [Segment], names: [Text], place: Place?) -> List<Segment> {
+  // Any clip can be killed, whatever the markings.
+  claim succeeds == every name in names { is_a_clip(segments, name) }
+
   claim if succeeds {
     result.size == segments.size and every at in 0..segments.size {
       result[at].start == segments[at].start and result[at].deadline == segments[at].deadline

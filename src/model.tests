@@ -565,20 +565,13 @@ fn compare_kills_with_model(whole: Model, killed: [Int], place: Int, share: u8) 
   script = parser.parse(whole.source())
   names = killed.map(line => "{line}")
   from: Place? = script.places.first_where(found => found.line == place)
-  (at, model) = (if place == 0 {
+  remaining = kills.apply(script.segments, names, from)
+  (at, model) = if place == 0 {
     ("", whole.after_kills(killed))
   } else {
     whole.retimed(place, share, killed)
-  }) catch bad {
-    _ = kills.apply(script.segments, names, from) catch e {
-      expect e.message.starts_with("--kill: without line {bad.line},")
-      return
-    }
-
-    panic("the kill of line {bad.line} wasn't refused")
   }
 
-  remaining = kills.apply(script.segments, names, from)
   retimed = from.map(_ => Retiming(remaining, Position(script, "{place}", at)))
   plans = (retimed?.segments else remaining).map(segment => Plan(segment))
   prompted = prompter.write(script.title, plans, :as_written)
@@ -666,12 +659,11 @@ pub fn row_with_optional_middle() -> Bulletin {
 
 fn any_marking() -> Marking { each(Marking.required, :optional(1, false), :as_before) }
 
-// The story has up to three clips.
 fn compare_every_choice_of_kills(story: Story) {
   next: Story = [(:talk(:ben, 0), :optional(1, true))]
   stretch = Stretch { stories: [story, next], share: 120, break_seconds: 0 }
   whole = Model(Bulletin { start: 0, stretches: [stretch] })
-  for bits in 1..8 {
+  for bits in 1..1 << whole.pick_clips(0xffff).size {
     for place in [0] + whole.places() {
       compare_kills_with_model(whole, whole.pick_clips(u16(bits)), place, 100)
     }
@@ -700,6 +692,20 @@ test "every choice of kills from three clips with parts between them matches the
     (:clip(2), any_marking()),
     (after, :as_before),
     (:clip(4), each(Marking.required, :as_before)),
+  ]
+
+  compare_every_choice_of_kills(story)
+}
+
+test "every choice of kills from a row of four clips matches the model" {
+  set_time_limit(120s)
+  story: Story = [
+    (:talk(:anna, 2), :required),
+    (:clip(1), :required),
+    (:clip(4), each(Marking.required, :optional(1, true))),
+    (:live(:direction), any_marking()),
+    (:clip(3), any_marking()),
+    (:clip(2), any_marking()),
   ]
 
   compare_every_choice_of_kills(story)
