@@ -4,9 +4,10 @@
 - **Do the words after a passage's last clip go, if an earlier clip of it is killed above the
   place?** They stay. That kill is ignored, so the clip counts as played, and the passage has a clip
   that isn't killed. The other way would be to count it for this purpose alone.
-- **What if the first clip of a row is killed, and the next is optional by itself?** That one takes
-  the introduction into its passage. If it can't, as when a third clip has to stay, the kill is
-  refused. The other way would be to ignore its `@optional`.
+- **Does a row's first remaining clip stay, if all that blocked its passage goes with the kills?**
+  Say that the first two clips of three are killed, and the second's `@optional` also has a
+  direction. The third stays, since the ticket says so of every kill that used to be refused. The
+  other way would be to let it take the introduction, as it does if there's no direction.
 
 ## Rules that must always hold
 1. Directions and pronunciation hints never add reading time.
@@ -24,6 +25,8 @@
 11. A killed clip is never timed or prompted. Rules 3 to 7 hold for what remains.
 12. The prompter copy never replaces a script.
 13. Nothing still to come of an optional passage is timed or prompted once all its clips are killed.
+14. With a good script, place and time, any clip can be killed, and no other clip loses its
+    introduction.
 
 ## Other rules
 Timing
@@ -78,13 +81,14 @@ Kills
 - When a passage goes with its clips, what follows the last of them counts toward that one. Its line
   ends in `(and its passage)`, even if the passage held nothing else. Any other kill's ends in
   `(clip and introduction)` if the introduction counts toward it, and so not once that's been read.
-- What remains is marked as it would be if the killed lines were deleted, and a kill is refused if
-  that script would be. So a clip that's now the first after an introduction that has been read has
-  to stay.
+- What remains is marked as it would be if the killed lines were deleted. So a clip that's now the
+  first after an introduction takes that into its passage, and has to stay if it has been read.
+- If deleting just the killed clips would get a row refused, the whole passage of its first
+  remaining clip stays, as if it weren't optional. That's when a later clip of the row is outside
+  that passage, or something of another passage lies between it and the introduction.
 - A story is only `killed` if not even a direction remains. If all that remains is dropped, it's
   `dropped`. A passage of which nothing remains is neither a drop nor a change.
-- A line is given in digits alone. One that isn't a `@clip` is refused even above the place, and is
-  reported before a kill that the markings don't allow.
+- A line is given in digits alone. One that isn't a `@clip` is refused even above the place.
 
 Words
 - A word is a run of letters, with any apostrophes, so "twenty-five" and "U.S." are two words each.

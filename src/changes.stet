@@ -28,5 +28,12 @@ pub fn list(written: Segment, plan: Plan, first_marking: Optional?) -> List<Chan
     }
   }
 
-  changes
+  for passage in written.passages {
+    optional = passage.optional else continue
+    if plan.segment.held.has(optional) and planned_drops.has(optional.line) {
+      changes.push(Change { story: passage.heading.title, optional, is_dropped: false })
+    }
+  }
+
+  changes.sorted_by(change => change.optional.line)
 }

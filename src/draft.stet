@@ -13,7 +13,7 @@ pub fn is_clip(entry: Entry) -> Bool { entry.item is :clip(_) }
 
 pub fn is_spoken(entry: Entry) -> Bool { entry.item.is_spoken() }
 
-fn is_in_another_passage(entry: Entry, optional: Optional?) -> Bool {
+pub fn is_in_another_passage(entry: Entry, optional: Optional?) -> Bool {
   entry.optional is not none and entry.optional != optional
 }
 

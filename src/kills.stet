@@ -1,5 +1,5 @@
 // Takes killed clips out of a script, with the introductions and the passages that only they need.
-import ./draft { Draft, Entry, entries_of, introduces, is_clip, is_spoken }
+import ./draft { Draft, Entry, entries_of, introduces, is_clip, is_in_another_passage, is_spoken }
 import ./passage { Heading, Optional, Passage }
 import ./script { Extent, Kill, Place, Segment }
 
@@ -161,29 +161,46 @@ fn list_kills(story: Str, entries: [Entry], goes: [Bool], lines: Set<Int>) -> Li
   kills
 }
 
-// The markings were accepted with the row's first clip there, so it's that kill which parts them.
-fn refuse_row(above: [Entry]) -> Refusal {
-  words = above.find_last_where(is_spoken) else panic("the row has an introduction")
-  :clip(first) = (above[words..].first_where(is_clip) else panic("a clip was killed")).item
-    else panic("it's a clip")
-  Refusal {
-    message: "--kill: without line {first.line}, its introduction and the clips that share it"
-      + " would have to be in the same @optional passage",
+// Takes what follows an introduction that has to stay. The first clip that remains would take that
+// into its passage, so this finds the passage if another is in the way, or a later clip is outside
+// it.
+fn blocked_passage(row: [Entry], lines: Set<Int>) -> Optional? {
+  first = try row.find_where(entry => is_clip(entry) and not is_killed(entry, lines))
+  optional = try row[first].optional
+  is_blocked = row[..first].any(
+    entry => not is_killed(entry, lines) and is_in_another_passage(entry, optional)
+  )
+    or row[first..].any(
+      entry => is_clip(entry) and not is_killed(entry, lines) and entry.optional != optional
+    )
+  if is_blocked { optional } else { none }
+}
+
+// Finds the passages that now have to stay, or an introduction could be parted from its clips.
+fn held_passages(entries: [Entry], lines: Set<Int>) -> Set<Optional> {
+  var held = Set<Optional>()
+  for words, entry in entries {
+    if not is_spoken(entry) or entry.optional is not none { continue }
+    after = entries[words + 1..]
+    row = after[..after.find_where(is_spoken) else after.size]
+    if blocked_passage(row, lines) is some(optional) { held.add(optional) }
   }
+
+  held
 }
 
 // What remains is marked afresh, since another clip may now be the first after an introduction.
-fn remainder(heading: Heading, entries: [Entry], goes: [Bool]) -> Draft {
+fn remainder(heading: Heading, entries: [Entry], goes: [Bool], held: Set<Optional>) -> Draft {
   require goes.size == entries.size
-  claim if succeeds {
-    result.entries.map(entry => entry.item)
-      == range_list(0, entries.size).filter(at => not goes[at]).map(at => entries[at].item)
-  }
+  claim result.entries.map(entry => entry.item)
+    == range_list(0, entries.size).filter(at => not goes[at]).map(at => entries[at].item)
 
   var draft = Draft(Heading { ..heading, has_kill: goes.has(true) })
   for at, entry in entries {
     if not goes[at] {
-      draft.add(entry.item, entry.optional) catch _ { fail refuse_row(entries[..at]) }
+      draft.add(entry.item, if is_in(entry, held) { none } else { entry.optional }) catch _ {
+        panic("a passage that can't take its introduction is held")
+      }
     }
   }
 
@@ -212,17 +229,12 @@ spec fn has_none_of(passages: [Passage], lines: Set<Int>) -> Bool {
 }
 
 fn kill_in_segment(segment: Segment, lines: Set<Int>, place: Place?) -> Segment {
-  claim if succeeds {
-    result.start == segment.start
-      and result.deadline == segment.deadline
-      and result.ending == segment.ending
-  }
+  claim result.start == segment.start
+    and result.deadline == segment.deadline
+    and result.ending == segment.ending
+  claim every line in lines { not plays(result, line) }
 
-  claim if succeeds {
-    every line in lines { not plays(result, line) }
-  }
-
-  var stories = List<Draft>(), kills = List<Kill>()
+  var stories = List<Draft>(), kills = List<Kill>(), held = Set<Optional>()
   for passages in segment.passages.chunks_by(passage => passage.heading.line) {
     invariant every story in stories {
       every entry in story.entries { not is_killed(entry, lines) }
@@ -238,11 +250,12 @@ fn kill_in_segment(segment: Segment, lines: Set<Int>, place: Place?) -> Segment 
 
     goes = losses(entries, lines, items_over)
     kills.append(list_kills(heading.title, entries, goes, lines))
-    stories.push(remainder(heading, entries, goes))
+    held.add_all(held_passages(entries, lines))
+    stories.push(remainder(heading, entries, goes, held))
   }
 
   prove every story in stories { has_none_of(story.passages(), lines) }
-  Segment(segment.start, stories, segment.deadline, segment.ending, kills)
+  Segment(segment.start, stories, segment.deadline, segment.ending, kills, held)
 }
 
 fn clip_lines(segments: [Segment]) -> Set<Int> {

@@ -45,15 +45,19 @@ test "an optional clip that's now the first takes the introduction into its pass
   expect outline(killed(story, "7 9", from: 8)) == [(0, 0)]
 }
 
-test "a kill is refused if the markings would then part a clip from its introduction" {
+test "the next clip's passage stays if a later clip needs the introduction too" {
+  row = "A: a\n@clip 0:10\n@optional 1\n@clip 0:20\n@end\n"
+  expect outline(killed(row + "@clip 0:30", "5")) == [(0, 51)]
+  expect outline(killed(row + "@optional 2\n@clip 0:30\n@end", "5")) == [(0, 21), (2, 30)]
   last = each("@clip 0:30", "@optional 2\n@clip 0:30\n@end")
-  story = "A: a\n@clip 0:10\n@optional 1\n@clip 0:20\n@end\n{last}"
-  expect killed(story, "5") fails Refusal {
-    message: "--kill: without line 5, its introduction and the clips that share it"
-      + " would have to be in the same @optional passage",
-  }
+  expect savings(killed(row + last, "5 7")) == [(5, 10), (7, 20)]
+}
 
-  expect savings(killed(story, "5 7")) == [(5, 10), (7, 20)]
+test "the next clip's passage stays if another lies between it and the introduction" {
+  between = "A: a\n@clip 0:10\n@optional 1\n@pictures 0:04\n@end\n"
+  last = "@end\n@optional 2\n@clip 0:30\n\nb\n@end"
+  expect outline(killed(between + last, "5")) == [(0, 1), (1, 4), (0, 31)]
+  expect outline(killed("{between}@clip 0:20\n{last}", "5 9")) == [(0, 32)]
 }
 
 test "what's above the place is neither killed nor saved" {

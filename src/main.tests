@@ -805,11 +805,6 @@ test "a bad kill names its option and its line, and nothing is written" with sce
   (script, options, start) = each(
     (with_clips, "--kill 5 --kill 6", "backtime: --kill: line 6 has to be a @clip"),
     (with_clips, "--kill -5", "backtime: --kill: line -5 has to be a @clip"),
-    (
-      minute_of("@story S\nANNA: a\n@clip 0:01\n@optional 1\n@clip 0:02\n@end\n@clip 0:03"),
-      "--kill 6",
-      "backtime: --kill: without line 6,",
-    ),
 
     // A mistake in the script, the place or the time comes first.
     ("@oops\n", "--kill five", "backtime: line 1: @oops"),
@@ -828,14 +823,9 @@ fn compare_run_with_kills(scripted: Bulletin, bits: u16) {
   whole = Model(scripted)
   killed = whole.pick_clips(bits)
   command = "- --prompter old.txt" + killed.reversed().map(line => " --kill {line}").join("")
+  model = whole.after_kills(killed)
   with_tool(() => {
-    result = run_command(command, input: whole.source())
-    model = whole.after_kills(killed) catch _ {
-      expect result.exit_code == 2 and result.stdout == "" and read_file("old.txt") == "Yesterday"
-      return
-    }
-
-    expect result
+    expect run_command(command, input: whole.source())
       == CommandResult { exit_code: if model.overruns { 1 } else { 0 }, stdout: model.sheet }
     expect read_file("old.txt") == model.prompter_copy()
   })
@@ -848,7 +838,7 @@ test "a run with kills has the model's exit code, sheet and saved copy" (
   compare_run_with_kills(generated, bits)
 }
 
-test "the kills in a row of clips are refused where the model's are" with scenarios {
+test "the kills in a row of clips are carried out as the model's are" with scenarios {
   compare_run_with_kills(row_with_optional_middle(), u16(each(1..8)))
 }
 

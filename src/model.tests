@@ -162,8 +162,15 @@ fn model_verdict(spare: Int) -> Text {
 // Neighbouring stories share a title, and still have to be told apart.
 fn story_title(at: Int) -> Text { "Story {at / 2}" }
 
-// A story, with the line of its @story, and its lines in the list of kills.
-type PlacedStory { title: Text, line: Int, parts: List<Placed>, kills: Text = "" }
+// A story, with the line of its @story, its lines in the list of kills, and the marks that those
+// kills have taken off.
+type PlacedStory {
+  title: Text,
+  line: Int,
+  parts: List<Placed>,
+  kills: Text = "",
+  ignored: List<Mark> = [],
+}
 
 // What's on air between two times. It has a place if it's on a retimed sheet.
 type Section {
@@ -389,26 +396,36 @@ fn killer(parts: [Placed], at: Int, lines: [Int]) -> Int? {
   }
 }
 
-// The line is that of a kill that the markings don't allow.
-pub data BadKill { line: Int }
+// The mark of a row's first remaining clip, if the row would be refused without its killed clips.
+fn mark_to_ignore(parts: [Placed], words: Int, lines: [Int]) -> Mark? {
+  row = introduced_by(parts, words).filter(line => not lines.has(line))
+  last = try row.last()
+  var story = List<Placed>()
+  for placed in parts[words..].filter(
+    placed => placed.line <= last and not lines.has(placed.line)
+  ) {
+    if placed.part is :clip(_) and not introduce(edit story, placed.mark) {
+      return (try parts.first_where(clip => clip.line == row[0])).mark
+    }
+
+    story.push(placed)
+  }
+
+  none
+}
 
 fn PlacedStory.after_kills(self, lines: [Int], place: Int) -> PlacedStory {
-  var story = PlacedStory { ..self, parts: [] }, saved = Map<Int, Int>()
+  ignored = range_of(@parts.size).filter_map(words => mark_to_ignore(@parts, words, lines))
+  var story = PlacedStory { ..self, parts: [], ignored }, saved = Map<Int, Int>()
   for at, placed in @parts {
     if placed.line >= place and killer(@parts, at, lines) is some(line) {
       saved.get_or_insert(line, 0) += placed.part.length(ticks_a_second)
       continue
     }
 
-    if placed.part is :clip(_) and not introduce(edit story.parts, placed.mark) {
-      row = range_of(at)
-          .map(words => introduced_by(@parts, words))
-          .first_where(row => row.has(placed.line))
-        else panic("no introduction")
-      fail BadKill { line: row[0] }
-    }
-
-    story.parts.push(placed)
+    mark: Mark? = if ignored.any(other => placed.mark == other) { none } else { placed.mark }
+    if placed.part is :clip(_) { expect introduce(edit story.parts, mark) }
+    story.parts.push(Placed { ..placed, mark })
   }
 
   for line, ticks in saved {
@@ -446,6 +463,8 @@ fn model_changes(whole: Section, remaining: Section, left: Section, place: Int) 
     .filter(placed => placed.line >= place)
     .filter_map(placed => placed.mark)
   marks.dedup()
+  marks.append(remaining.stories.flat_map(story => story.ignored))
+  marks.sort_by(mark => mark.line)
   (before, now) = (whole.drops(), left.drops())
   marks
     .filter(mark => now.has(mark) != before.has(mark))
@@ -645,7 +664,7 @@ test "every story of two parts and a clip matches the model when it's retimed" {
   }
 }
 
-// Generated scripts seldom have a kill that's refused, as that of this one's first clip is.
+// Generated scripts seldom have a kill that makes a passage stay, as this one's first clip's does.
 pub fn row_with_optional_middle() -> Bulletin {
   story: Story = [
     (:talk(:anna, 0), :required),

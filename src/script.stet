@@ -2,7 +2,7 @@
 import ./clock { Length }
 import ./draft { Draft }
 import ./passage {
-  Passage, has_begun, keeps_clips_with_introductions, leads_into, leads_straight_into,
+  Optional, Passage, has_begun, keeps_clips_with_introductions, leads_into, leads_straight_into,
 }
 import ./story { Clip }
 
@@ -19,6 +19,8 @@ pub type Segment {
   pub readonly deadline: Int,
   pub readonly ending: Text,
   pub readonly kills: List<Kill>,  // These have been taken out of the passages.
+  // The kills have made these passages stay, so they're unmarked.
+  pub readonly held: Set<Optional>,
 }
   claim keeps_clips_with_introductions(@passages)
 
@@ -34,6 +36,7 @@ pub fn Segment.new(
   deadline: Int,
   ending: Str,
   take kills: List<Kill> = [],
+  take held: Set<Optional> = Set(),
 ) -> Segment {
   require every at in 1..stories.size { stories[at - 1].heading.line < stories[at].heading.line }
   claim result.start == start and result.deadline == deadline and result.ending == ending
@@ -52,7 +55,7 @@ pub fn Segment.new(
     passages.append(story.passages())
   }
 
-  Segment { start, passages, deadline, ending, kills }
+  Segment { start, passages, deadline, ending, kills, held }
 }
 
 // What's left from partway through the passage at `first`, which is reached at `time`.
@@ -63,7 +66,14 @@ fn Segment.cut(self, first: Size, items_over: Size, time: Int) -> Segment {
 
   var passages: List<Passage> = [@passages[first].rest(items_over)]
   passages.extend(@passages[first + 1..])
-  Segment { start: time, passages, deadline: @deadline, ending: @ending, kills: @kills }
+  Segment {
+    start: time,
+    passages,
+    deadline: @deadline,
+    ending: @ending,
+    kills: @kills,
+    held: @held,
+  }
 }
 
 // Says that `left` has the passages of `whole` without the earlier stories, and without the items
