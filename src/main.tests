@@ -277,6 +277,36 @@ test "a range of sums doesn't cost a passage that there's room for" with scenari
   })
 }
 
+test "a measure of four digits isn't timed as a year" with scenarios {
+  script = minute_of_stories([
+    ("Walk", "It is 1250 miles."),
+    ("Bull", "1250kg"),
+    ("Fine", "1250 dollars"),
+    ("Kiln", "1250-1300°C"),
+    ("Race", "The 1500 metres."),
+    ("Jazz", "In 1959 Miles played."),
+    ("War", "1914-1918"),
+  ])
+
+  sheet = """
+    18:00:00 to 18:00:45 (Finish)
+    Story  Written    Kept  Latest start  If uncut
+    Walk    0:09.0  0:09.0      17:59:54  17:59:54
+    Bull    0:07.0  0:07.0      18:00:03  18:00:03
+    Fine    0:07.0  0:07.0      18:00:10  18:00:10
+    Kiln    0:13.0  0:13.0      18:00:17  18:00:17
+    Race    0:04.0  0:04.0      18:00:30  18:00:30
+    Jazz    0:06.0  0:06.0      18:00:34  18:00:34
+    War     0:05.0  0:05.0      18:00:40  18:00:40
+    OVERRUN of 6 seconds.
+
+    """
+  with_tool(() => {
+    expect run_command("-", input: script.replace("18:01:00", "18:00:45"))
+      == CommandResult { exit_code: 1, stdout: sheet }
+  })
+}
+
 test "a run that's refused changes no file" with scenarios {
   with_tool(() => {
     expect run_command("news.txt --prompter ./news.txt")
