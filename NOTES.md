@@ -105,8 +105,9 @@ Words
   `Nguyen {nwen}'s`. So does a dash straight after a hint, as in `Sukhoi {soo-KHOY}-35`. Any other
   space beside a hint or a direction counts as it's written.
 - Figures are in British English: 105 is "one hundred and five", and 5% is "five per cent".
-- Four digits from 1100 to 2099 with no comma are a year, unless they're money or a measure, or
-  have bn or tn.
+- Four digits from 1100 to 2099 with no comma are a year, unless they have a currency sign, °, %,
+  bn or tn, or one of the words that README.md lists. Only a dash with no spaces makes a range for
+  that, so `1250 to 1300 miles` begins with a year, and so does `1250-1300 degrees`.
 - A figure with a leading zero, or with more than fifteen digits, is read a digit at a time.
 - A dash between figures is "to", and one before a figure and after a space is "minus".
 - Ordinals, decades, decimals, percentages, degrees, clock times, ½ ⅓ ⅔ ¼ ¾, and sums in £, $ or €

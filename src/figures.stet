@@ -63,11 +63,13 @@ fn Number.as_quantity(self) -> Text {
   if @decimals.is_empty() { whole } else { "{whole} point {numerals.digit_by_digit(@decimals)}" }
 }
 
+// Whole hundreds are said as a year is even in a measure, as in "fifteen hundred metres".
 fn Number.as_year_or_quantity(self) -> Text {
   if @whole.size == 4
       and @decimals.is_empty()
       and @whole_value() is some(value)
-      and 1100 <= value <= 2099 {
+      and 1100 <= value <= 2099
+      and (value % 100 == 0 or not leads_to_measure(@rest)) {
     return numerals.year(value)
   }
 
@@ -110,6 +112,23 @@ fn read_measure(amount: Str, text: Str) -> Reading? {
   }
 
   none
+}
+
+// They only count in lower case, or "In 1959 Miles played" would lose its year.
+const measure_words = [
+  "miles", "kilometres", "metres", "feet", "tonnes", "pounds", "dollars", "euros", "km", "kg",
+]
+
+fn starts_with_measure_word(text: Str) -> Bool {
+  measure_words.has(unicode.split_prefix_where(skip_spaces(text), unicode.is_letter).0)
+}
+
+// Takes what follows a number, which may be the rest of a range such as 1250-1300°C.
+fn leads_to_measure(text: Str) -> Bool {
+  end = strip_dash(text) else return starts_with_measure_word(text)
+  high = scan_number(end) else return false
+  rest = if scan_fraction(high.before_fraction()) is some((_, after)) { after } else { high.rest }
+  starts_with_measure_word(rest) or read_measure("", rest) is not none
 }
 
 // The suffix has to be the number's own, since 20st is a weight.
