@@ -307,6 +307,38 @@ test "a measure of four digits isn't timed as a year" with scenarios {
   })
 }
 
+test "a range of times is timed with its \"to\"" with scenarios {
+  ranges: List<(Str, Str, Str)> = [
+    ("Shop", "Open 9am-5pm.", "Open nine am to five pm."),
+    ("Bank", "9.30am-5.30pm", "nine thirty am to five thirty pm"),
+    ("Lunch", "11.30am-1.15", "eleven thirty am to one fifteen"),
+    ("Show", "6.30-7:30pm", "six thirty to seven thirty pm"),
+    ("Office", "9-5pm", "nine to five pm"),
+  ]
+
+  sheet = """
+    18:00:00 to 18:00:28 (Finish)
+    Story   Written    Kept  Latest start  If uncut
+    Shop     0:06.0  0:06.0      17:59:59  17:59:59
+    Bank     0:07.0  0:07.0      18:00:05  18:00:05
+    Lunch    0:06.0  0:06.0      18:00:12  18:00:12
+    Show     0:06.0  0:06.0      18:00:18  18:00:18
+    Office   0:04.0  0:04.0      18:00:24  18:00:24
+    OVERRUN of 1 second.
+
+    """
+  script = minute_of_stories(ranges.map(((title, written, _)) => (title, written)))
+  with_tool(() => {
+    expect run_command(
+      "- --prompter out.txt --spell-figures",
+      input: script.replace("18:01:00", "18:00:28"),
+    ) == CommandResult { exit_code: 1, stdout: sheet }
+    expect read_file("out.txt")
+      == ranges.map(((title, _, said)) => "== {title} ==\n\nANNA: {said}\n\n").join("")
+        + "== 18:00:28 Finish ==\n"
+  })
+}
+
 test "a run that's refused changes no file" with scenarios {
   with_tool(() => {
     expect run_command("news.txt --prompter ./news.txt")
