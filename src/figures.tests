@@ -231,6 +231,54 @@ test "four digits are a year before any other word" (number: Year, high: Year) {
   }
 }
 
+type Hour = Int where 0 <= it <= 23
+type Minute = Int where 1 <= it <= 59
+type DrawnTime { hour: Hour, minute: Minute }
+
+// Each way to write it, and how that's said.
+fn DrawnTime.forms(self) -> List<(Text, Text)> {
+  hour = numerals.cardinal(@hour)
+  said = "{hour} {numerals.second_half(@minute)}"
+  [
+    ("{@hour}", hour),
+    ("{@hour}.{@minute.zero_pad(2)}", said),
+    ("{@hour}:{@minute.zero_pad(2)}", said),
+  ]
+}
+
+const halves_of_day = ["", "am", " PM", "a.m.", " p.m"]
+
+fn said_after(half: Str) -> Text {
+  if half.is_empty() { "" } else { " {half.trim()}" }
+}
+
+test "a dash between two times is \"to\" if either has am or pm" (
+  from: DrawnTime,
+  until: DrawnTime,
+) {
+  for (start, start_said) in from.forms() {
+    for (end, end_said) in until.forms() {
+      for first in halves_of_day {
+        for second in halves_of_day.filter(half => not (half.is_empty() and first.is_empty())) {
+          for dash in ["-", "–"] {
+            expect spell("Open {start}{first}{dash}{end}{second}, daily")
+              == "Open {start_said}{said_after(first)} to {end_said}{said_after(second)}, daily"
+          }
+        }
+      }
+    }
+  }
+}
+
+test "a dash after am or pm is still a hyphen unless it joins two times" {
+  (before, after) = each(
+    ("9am", each("50", "1,000", "3.5", "5.75", "2.50%", "5th", "2½", "5bn", "10km", "£5", "ish")),
+    (each("90am", "9.5am", "9 amps", "I am", "£9am"), "5"),
+  )
+
+  expect spell("{before}-{after}") == "{spell(before)}-{spell(after)}"
+}
+
 expect spell("2½% or ¾") == "two and a half per cent or three quarters"
 expect spell("M25 and A1M") == "M twenty-five and A one M"
 

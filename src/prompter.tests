@@ -99,8 +99,8 @@ test "a sum is put in words only where all of it is understood" (low: Whole, hig
 
 const sum_fragments = "£1|$20|£|5|1990|.50|-|-£| |½|¾|m|k|bn| tn|million|b|s|%|'|[CAM 2]|\{hint}"
 
-test "spelling never changes how long a paragraph takes to read" (choices: List<u8>) {
-  parts = "{fragments}|{sum_fragments}".split('|').map(part => copy part)
+fn check_spelling_keeps_time(choices: [u8], listed: Str) {
+  parts = listed.split('|').map(part => copy part)
   for size in 0..=choices.size {
     paragraph =
       choices[..size].last_items(8).map(choice => parts[Int(choice) % parts.size]).join("")
@@ -111,4 +111,14 @@ test "spelling never changes how long a paragraph takes to read" (choices: List<
     is_joined = paragraph.contains("'") and words_in(in_words) != words_in(paragraph)
     expect spelled_copy(paragraph) == if is_joined { paragraph } else { in_words }
   }
+}
+
+test "spelling never changes how long a paragraph takes to read" (choices: List<u8>) {
+  check_spelling_keeps_time(choices, "{fragments}|{sum_fragments}")
+}
+
+const range_fragments = "9am|-5|-1.15|-7:30|pm| p.m.|1250|-1350|kg|%|-£5b|£1m|-| |[CAM 2]|\{hint}"
+
+test "nor does it in ranges of times and measures" (choices: List<u8>) {
+  check_spelling_keeps_time(choices, range_fragments)
 }
