@@ -124,7 +124,11 @@ Words
 - A sum that runs straight into any other letters, such as `£1000s` or `$5b`, stays as it's written
   under `--spell-figures`, and so does a range that ends in one, such as `£500m-1b`. It's timed as
   its figures, its sign and those letters, so `$5b` is three words.
-- 6.30 is a decimal unless am or pm follows it, or follows the other end of its dash.
+- Where a dash with no spaces joins two times, and either has am or pm, it's "to" and both are read
+  as times. Otherwise 6.30 is a decimal, unless am or pm follows it or the other end of its dash.
+- A time there is in figures: an hour up to 23, with or without minutes. So `9am-noon`, `9am-50`,
+  `9am-5th` and `9am-10km` have no "to". A second time with no am or pm of its own is said as it
+  would be with a colon, so `9am-5.00` ends in "five o'clock".
 - Other kinds of figure, such as `1 000` and a score of `2-1`, are read by these same rules, so they
   may be timed a few words out, and worded badly.
 

@@ -2,8 +2,11 @@
 import unicode
 import ./numerals { Nameable }
 
-// How a figure is said, and the text that follows it.
-type Reading { words: Text, rest: Str }
+// What comes before a figure, which decides what a dash in front of it means.
+type Context = space | figure | am_or_pm | other
+
+// How a figure is said, the text that follows it, and the context that it gives that text.
+type Reading { words: Text, rest: Str, context: Context = :figure }
 
 // A number as it's written. `whole` may have commas in it, and `decimals` may be empty.
 type Number { whole: Str, decimals: Str, rest: Str }
@@ -282,35 +285,80 @@ fn read_money(text: Str) -> Reading? {
   Reading { words: low.price else currency.name_for(low.words), rest: low.rest }
 }
 
-fn starts_with_am_or_pm(text: Str) -> Bool {
-  ["am", "pm", "a.m", "p.m"].any(word => strip_word(skip_spaces(text), word) is not none)
-}
-
-// The two ends of 6.30-7.30pm share their pm.
-fn is_before_am_or_pm(text: Str) -> Bool {
-  if strip_dash(text) is some(after) and scan_number(after) is some(end) {
-    return starts_with_am_or_pm(end.rest)
+fn strip_am_or_pm(text: Str) -> Str? {
+  for word in ["am", "pm", "a.m.", "p.m.", "a.m", "p.m"] {
+    if strip_word(skip_spaces(text), word) is some(rest) { return rest }
   }
 
-  starts_with_am_or_pm(text)
+  none
 }
 
-// Reads 18:05, or 6.30pm. Without its am or pm, 6.30 is a decimal.
-fn read_clock_time(text: Str) -> Reading? {
+// 18:05, or 6.30, which may only be a decimal.
+type ClockTime { hours: Size, minutes: Size, has_point: Bool, rest: Str }
+
+fn scan_clock_time(text: Str) -> ClockTime? {
   size = count_digits(text)
   if size is not 1..=2 or text.get(size) is not some(':' | '.') { return none }
   after = text[size + 1..]
   if count_digits(after) != 2 { return none }
   hours = try text[..size].parse_digits(10)
   minutes = try after[..2].parse_digits(10)
-  rest = after[2..]
-  has_am_or_pm = is_before_am_or_pm(rest)
-  if hours > 23 or minutes > 59 or (text[size] == '.' and not has_am_or_pm) { return none }
+  if hours > 23 or minutes > 59 { return none }
+  ClockTime { hours, minutes, has_point: text[size] == '.', rest: after[2..] }
+}
 
-  hour = numerals.cardinal(hours)
-  if minutes == 0 and has_am_or_pm { return Reading { words: hour, rest } }
-  if minutes == 0 and 1 <= hours <= 12 { return Reading { words: "{hour} o'clock", rest } }
-  Reading { words: "{hour} {numerals.second_half(minutes)}", rest }
+// The two ends of 6.30-7.30pm share their pm. So do those of 6.30-7:30pm, or 6.30 would be a
+// decimal.
+fn ClockTime.is_before_am_or_pm(self) -> Bool {
+  if strip_dash(@rest) is some(after) and scan_number(after) is some(end) {
+    rest = if @has_point and scan_clock_time(after) is some(time) { time.rest } else { end.rest }
+    return strip_am_or_pm(rest) is not none
+  }
+
+  strip_am_or_pm(@rest) is not none
+}
+
+// Reads 18:05, 6.30pm or the end of 9am-6.30. Without an am or pm, 6.30 is a decimal.
+fn read_clock_time(text: Str, follows_am_or_pm: Bool = false) -> Reading? {
+  time = try scan_clock_time(text)
+  has_am_or_pm = time.is_before_am_or_pm()
+  if time.has_point and not (has_am_or_pm or follows_am_or_pm) { return none }
+
+  (hour, rest) = (numerals.cardinal(time.hours), time.rest)
+  if time.minutes == 0 and has_am_or_pm { return Reading { words: hour, rest } }
+  if time.minutes == 0 and 1 <= time.hours <= 12 {
+    return Reading { words: "{hour} o'clock", rest }
+  }
+
+  Reading { words: "{hour} {numerals.second_half(time.minutes)}", rest }
+}
+
+// Strips a clock time, or an hour by itself.
+fn strip_time(text: Str) -> Str? {
+  if scan_clock_time(text) is some(time) { return time.rest }
+  hour = try scan_number(text)
+  if hour.decimals.is_empty() and hour.whole.parse_digits(10) is some(0..=23) {
+    hour.rest
+  } else {
+    none
+  }
+}
+
+// 5th, 2.50% and 10km only begin as a time does.
+fn starts_with_time(text: Str) -> Bool {
+  rest = strip_time(text) else return false
+  read_number(text) is some(number)
+    and number.rest.size >= rest.size
+    and not starts_with_measure_word(rest)
+}
+
+// Reads the first time of 9am-5pm with its am, so that the dash is between two figures.
+fn read_start_of_time_range(text: Str) -> Reading? {
+  rest = try strip_am_or_pm(try strip_time(text))
+  if not starts_with_time(try strip_dash(rest)) { return none }
+  time = try (read_clock_time(text) else read_number(text))
+  am_or_pm = skip_spaces(time.rest[..time.rest.size - rest.size])
+  Reading { words: "{time.words} {am_or_pm}", rest, context: :am_or_pm }
 }
 
 fn read_fraction(text: Str) -> Reading? {
@@ -332,26 +380,27 @@ fn read_number(text: Str) -> Reading? {
     else Reading { words: number.as_year_or_quantity(), rest: number.rest }
 }
 
-fn read_unsigned(text: Str) -> Reading? {
-  read_money(text) else read_clock_time(text) else read_fraction(text) else read_number(text)
+fn read_unsigned(text: Str, context: Context) -> Reading? {
+  read_money(text)
+    else read_start_of_time_range(text)
+    else read_clock_time(text, follows_am_or_pm: context is :am_or_pm)
+    else read_fraction(text)
+    else read_number(text)
 }
-
-// What comes before a figure, which decides what a dash in front of it means.
-type Context = space | figure | other
 
 fn read_figure(text: Str, context: Context) -> Reading? {
   // A full stop may end a sentence, so it only starts a figure such as .5 after a space.
   if text.starts_with(".") and context is not :space { return none }
 
-  unsigned = strip_dash(text) else return read_unsigned(text)
+  unsigned = strip_dash(text) else return read_unsigned(text, context)
   dash = match context {
     :space => "minus"
-    :figure => " to"
+    :figure | :am_or_pm => " to"
     :other => return none  // It's a hyphen, as in COVID-19.
   }
 
-  reading = try read_unsigned(unsigned)
-  Reading { words: "{dash} {reading.words}", rest: reading.rest }
+  reading = try read_unsigned(unsigned, context)
+  Reading { words: "{dash} {reading.words}", rest: reading.rest, context: reading.context }
 }
 
 // Where a figure is in a text, and its words, with any spaces that part them from their neighbours.
@@ -370,7 +419,7 @@ fn find_all(text: Str) -> List<Figure> {
       })
 
       rest = reading.rest
-      context = :figure
+      context = reading.context
       follows_letter = true
     } else {
       next = rest.next_char() else return found

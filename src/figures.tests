@@ -270,6 +270,15 @@ test "a dash between two times is \"to\" if either has am or pm" (
   }
 }
 
+test "ranges of times that run on, or are on the hour" {
+  expect spell("9am-1.30pm-5.15") == "nine am to one thirty pm to five fifteen"
+  expect spell("6.00-7:30pm") == "six to seven thirty pm"
+  expect spell("6:00-7:00pm") == "six o'clock to seven pm"
+  expect spell(each("9am-5.00", "9am-5:00")) == "nine am to five o'clock"
+  expect spell("9am-17.00") == "nine am to seventeen hundred"
+  expect spell("9am - 1.15") == "nine am - one point one five"
+}
+
 test "a dash after am or pm is still a hyphen unless it joins two times" {
   (before, after) = each(
     ("9am", each("50", "1,000", "3.5", "5.75", "2.50%", "5th", "2½", "5bn", "10km", "£5", "ish")),
