@@ -1,6 +1,11 @@
 // Takes killed clips out of a script, with the introductions and the passages that only they need.
+part proofs/kills
+
 import ./draft { Draft, Entry, entries_of, introduces, is_clip, is_in_another_passage, is_spoken }
-import ./passage { Heading, Optional, Passage }
+import ./passage {
+  Heading, Optional, Passage, has_speech, keeps_clips_with_introductions, leads_into,
+  leads_straight_into,
+}
 import ./script { Extent, Kill, Place, Segment }
 
 // The message names the option and the line.
@@ -39,7 +44,18 @@ fn killed_passages(entries: [Entry], lines: Set<Int>) -> Set<Optional> {
   }
 
   var with_kill = Set<Optional>(), with_clip_left = Set<Optional>()
-  for entry in entries {
+  for at, entry in entries {
+    invariant every optional: Optional {
+      with_kill.has(optional)
+        == any done in entries[..at] { done.optional == optional and is_killed(done, lines) }
+    }
+
+    invariant every optional: Optional {
+      with_clip_left.has(optional) == any done in entries[..at] {
+        done.optional == optional and is_clip(done) and not is_killed(done, lines)
+      }
+    }
+
     if is_clip(entry) and entry.optional is some(optional) {
       if is_killed(entry, lines) { with_kill.add(optional) } else { with_clip_left.add(optional) }
     }
@@ -80,6 +96,7 @@ fn end_of_killed_row(entries: [Entry], words: Size, lines: Set<Int>) -> Int? {
 
 // Says of each of a story's entries whether it goes. What's above the place can't.
 fn losses(entries: [Entry], lines: Set<Int>, items_over: Size) -> List<Bool> {
+  proved require clips_share_markings(entries)
   claim result.size == entries.size
   claim every at in 0..entries.size {
     result[at]
@@ -235,7 +252,8 @@ fn kill_in_segment(segment: Segment, lines: Set<Int>, place: Place?) -> Segment 
   claim every line in lines { not plays(result, line) }
 
   var stories = List<Draft>(), kills = List<Kill>(), held = Set<Optional>()
-  for passages in segment.passages.chunks_by(passage => passage.heading.line) {
+  proof chunks_are_stories(segment.passages)
+  for passages in segment.passages.chunks_by(passage => passage.heading) {
     invariant every story in stories {
       every entry in story.entries { not is_killed(entry, lines) }
     }
@@ -248,6 +266,7 @@ fn kill_in_segment(segment: Segment, lines: Set<Int>, place: Place?) -> Segment 
       0
     }
 
+    proof entries_share_markings(passages, passages.size)
     goes = losses(entries, lines, items_over)
     kills.append(list_kills(heading.title, entries, goes, lines))
     held.add_all(held_passages(entries, lines))
@@ -259,16 +278,13 @@ fn kill_in_segment(segment: Segment, lines: Set<Int>, place: Place?) -> Segment 
 }
 
 fn clip_lines(segments: [Segment]) -> Set<Int> {
-  var lines = Set<Int>()
-  for segment in segments {
-    for passage in segment.passages {
-      for item in passage.items {
-        if item is :clip(clip) { lines.add(clip.line) }
-      }
-    }
+  claim every line: Int {
+    result.has(line) == any segment in segments { plays(segment, line) }
   }
 
-  lines
+  Set.of(segments.flat_map(segment => segment.passages.flat_map(passage => {
+    passage.items.filter_map(item => if item is :clip(clip) { clip.line } else { none })
+  })))
 }
 
 fn find_clip(clips: Set<Int>, name: Str) -> Int? {
@@ -284,6 +300,7 @@ spec fn is_over(line: Int, place: Place?) -> Bool { place is some(from) and line
 
 // Leaves out the clips that are over.
 fn lines_to_kill(segments: [Segment], names: [Text], place: Place?) -> Set<Int> {
+  claim succeeds == every name in names { is_a_clip(segments, name) }
   claim if succeeds {
     every name in names {
       name.parse_digits(10) is some(line) and (is_over(line, place) or result.has(line))

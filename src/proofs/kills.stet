@@ -1,0 +1,99 @@
+// Carries the rule about a segment's introductions back from its passages to a story's entries.
+part of kills
+
+// An optional introduction is in one passage with all its clips.
+spec fn clips_share_markings(entries: [Entry]) -> Bool {
+  every words in 0..entries.size {
+    every clip in 0..entries.size {
+      if introduces(entries, words, clip) and entries[words].optional is not none {
+        entries[clip].optional == entries[words].optional
+      }
+    }
+  }
+}
+
+spec fn is_one_story(passages: [Passage]) -> Bool {
+  keeps_clips_with_introductions(passages)
+    and every passage in passages { passage.heading == passages[0].heading }
+}
+
+proof fn a_slice_keeps_its_clips(passages: [Passage], first: Int, end: Int) {
+  require keeps_clips_with_introductions(passages) and 0 <= first <= end <= passages.size
+  claim keeps_clips_with_introductions(passages[first..end])
+
+  slice = passages[first..end]
+  prove every words in 0..slice.size {
+    every clip in 0..slice.size {
+      (if leads_into(slice, words, clip) { leads_into(passages, first + words, first + clip) })
+        and if leads_straight_into(slice, words, clip) {
+          leads_straight_into(passages, first + words, first + clip)
+        }
+    }
+  }
+}
+
+proof fn chunks_are_stories(passages: [Passage]) {
+  require keeps_clips_with_introductions(passages)
+  decreases passages.size
+  claim every story in passages.chunks_by(passage => passage.heading) { is_one_story(story) }
+
+  if passages.size > 0 {
+    stories = passages.chunks_by(passage => passage.heading)
+    end = stories[0].size
+    prove stories == [passages[..end]] + passages[end..].chunks_by(passage => passage.heading)
+    a_slice_keeps_its_clips(passages, 0, end)
+    a_slice_keeps_its_clips(passages, end, passages.size)
+    prove is_one_story(passages[..end])
+    chunks_are_stories(passages[end..])
+  }
+}
+
+// Finds the last of the first `count` passages that has speech, or else gives -1.
+spec fn last_with_speech(passages: [Passage], count: Int) -> Int {
+  require 0 <= count <= passages.size
+  decreases count
+  claim -1 <= result < count
+  claim result == -1 or has_speech(passages[result].items)
+  claim every later in result + 1..count { not has_speech(passages[later].items) }
+
+  if count == 0 or has_speech(passages[count - 1].items) {
+    count - 1
+  } else {
+    last_with_speech(passages, count - 1)
+  }
+}
+
+proof fn entries_share_markings(passages: [Passage], count: Int) {
+  require is_one_story(passages) and 0 <= count <= passages.size
+  decreases count
+
+  spec entries = entries_of(passages[..count])
+  spec last = last_with_speech(passages, count)
+  claim clips_share_markings(entries)
+  claim every words in 0..entries.size {
+    if is_spoken(entries[words])
+        and every later in words + 1..entries.size { not is_spoken(entries[later]) } {
+      last >= 0 and entries[words].optional == passages[last].optional
+    }
+  }
+
+  if count > 0 {
+    entries_share_markings(passages, count - 1)
+    earlier = entries_of(passages[..count - 1])
+    added = passages[count - 1]
+    prove entries == earlier + added.items.map(item => Entry { item, optional: added.optional })
+    prove every at in 0..added.items.size {
+      entries[earlier.size + at].item == added.items[at]
+        and entries[earlier.size + at].optional == added.optional
+    }
+
+    prove every words in 0..earlier.size {
+      every clip in earlier.size..entries.size {
+        if introduces(entries, words, clip) {
+          leads_into(passages, last_with_speech(passages, count - 1), count - 1)
+            and entries[words].optional is none
+        }
+      }
+    }
+  }
+}
