@@ -17,21 +17,6 @@ spec fn is_one_story(passages: [Passage]) -> Bool {
     and every passage in passages { passage.heading == passages[0].heading }
 }
 
-proof fn a_slice_keeps_its_clips(passages: [Passage], first: Int, end: Int) {
-  require keeps_clips_with_introductions(passages) and 0 <= first <= end <= passages.size
-  claim keeps_clips_with_introductions(passages[first..end])
-
-  slice = passages[first..end]
-  prove every words in 0..slice.size {
-    every clip in 0..slice.size {
-      (if leads_into(slice, words, clip) { leads_into(passages, first + words, first + clip) })
-        and if leads_straight_into(slice, words, clip) {
-          leads_straight_into(passages, first + words, first + clip)
-        }
-    }
-  }
-}
-
 proof fn chunks_are_stories(passages: [Passage]) {
   require keeps_clips_with_introductions(passages)
   decreases passages.size
@@ -40,10 +25,6 @@ proof fn chunks_are_stories(passages: [Passage]) {
   if passages.size > 0 {
     stories = passages.chunks_by(passage => passage.heading)
     end = stories[0].size
-    prove stories == [passages[..end]] + passages[end..].chunks_by(passage => passage.heading)
-    a_slice_keeps_its_clips(passages, 0, end)
-    a_slice_keeps_its_clips(passages, end, passages.size)
-    prove is_one_story(passages[..end])
     chunks_are_stories(passages[end..])
   }
 }
@@ -82,10 +63,6 @@ proof fn entries_share_markings(passages: [Passage], count: Int) {
     earlier = entries_of(passages[..count - 1])
     added = passages[count - 1]
     prove entries == earlier + added.items.map(item => Entry { item, optional: added.optional })
-    prove every at in 0..added.items.size {
-      entries[earlier.size + at].item == added.items[at]
-        and entries[earlier.size + at].optional == added.optional
-    }
 
     prove every words in 0..earlier.size {
       every clip in earlier.size..entries.size {
