@@ -4,7 +4,6 @@ part proofs/kills
 import ./draft { Draft, Entry, entries_of, introduces, is_clip, is_in_another_passage, is_spoken }
 import ./passage {
   Heading, Optional, Passage, has_speech, keeps_clips_with_introductions, leads_into,
-  leads_straight_into,
 }
 import ./script { Extent, Kill, Place, Segment }
 
@@ -178,18 +177,13 @@ fn list_kills(story: Str, entries: [Entry], goes: [Bool], lines: Set<Int>) -> Li
   kills
 }
 
-// Takes what follows an introduction that has to stay. The first clip that remains would take that
-// into its passage, so this finds the passage if another is in the way, or a later clip is outside
-// it.
-fn blocked_passage(row: [Entry], lines: Set<Int>) -> Optional? {
-  first = try row.find_where(entry => is_clip(entry) and not is_killed(entry, lines))
+// Takes what remains after an unmarked introduction. The first clip's passage can't take that in if
+// another passage is in the way, or a later clip is outside it.
+fn blocked_passage(row: [Entry]) -> Optional? {
+  first = try row.find_where(is_clip)
   optional = try row[first].optional
-  is_blocked = row[..first].any(
-    entry => not is_killed(entry, lines) and is_in_another_passage(entry, optional)
-  )
-    or row[first..].any(
-      entry => is_clip(entry) and not is_killed(entry, lines) and entry.optional != optional
-    )
+  is_blocked = row[..first].any(entry => is_in_another_passage(entry, optional))
+    or row[first..].any(entry => is_clip(entry) and entry.optional != optional)
   if is_blocked { optional } else { none }
 }
 
@@ -199,8 +193,9 @@ fn held_passages(entries: [Entry], lines: Set<Int>) -> Set<Optional> {
   for words, entry in entries {
     if not is_spoken(entry) or entry.optional is not none { continue }
     after = entries[words + 1..]
-    row = after[..after.find_where(is_spoken) else after.size]
-    if blocked_passage(row, lines) is some(optional) { held.add(optional) }
+    end = after.find_where(is_spoken) else after.size
+    row = after[..end].filter(later => not is_killed(later, lines))
+    if blocked_passage(row) is some(optional) { held.add(optional) }
   }
 
   held

@@ -23,9 +23,8 @@ proof fn chunks_are_stories(passages: [Passage]) {
   claim every story in passages.chunks_by(passage => passage.heading) { is_one_story(story) }
 
   if passages.size > 0 {
-    stories = passages.chunks_by(passage => passage.heading)
-    end = stories[0].size
-    chunks_are_stories(passages[end..])
+    first = passages.chunks_by(passage => passage.heading)[0]
+    chunks_are_stories(passages[first.size..])
   }
 }
 
