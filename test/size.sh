@@ -57,3 +57,23 @@ grep -q 'lines 4, 6, .*, 200002 are' error
 check '@story S\nA:' '£1m-2m [x] £1000s' 1 'OVERRUN of 998,200 seconds.'
 "$PROGRAM" script --prompter copy --spell-figures > sheet || [ $? = 1 ]
 [ "$(grep -o 'one million to two million pounds \[x\] £1000s' copy | wc -l)" -eq 100000 ]
+
+# Paragraphs of 100,000 ranges of measures and of times, and then one range that long.
+check '@story S\nA:' '1250-1350 km' 1 'OVERRUN of 1,398,200 seconds.'
+check '@story S\nA:' '11.30am-1.15' 1 'OVERRUN of 598,200 seconds.'
+check '@story S\nA: 9am' '{x}-9am' 1 'OVERRUN of 298,202 seconds.'
+
+# Each of 10,000 rows loses its first clip, which makes a passage stay, and its last passage.
+row='A: Look\n@clip 0:01\n@optional 1\n@clip 0:01\n@end\n@clip 0:01'
+check '@story S' "$row"'\n@optional 2\n@clip 0:01\nThanks\n@end' 1 'OVERRUN of 298,200 seconds.'
+kills=$(awk 'BEGIN { for (at = 5; at < 100005; at += 10) print "--kill", at, "--kill", at + 6 }')
+"$PROGRAM" script --prompter copy $kills > sheet || [ $? = 1 ]
+[ "$(grep -c 'saves 0:02.0 - S (and its passage)$' sheet)" -eq 10000 ]
+[ "$(grep -c '^  back in' sheet)" -eq 10000 ]
+[ "$(tail -n 1 sheet)" = 'OVERRUN of 298,200 seconds.' ]
+
+# That script is recognized when its lines end in carriage returns, and its first is in Latin-1.
+{ printf '// Zo\353\n'; cat script; } | tr '\n' '\r' > mac
+cp mac before
+"$PROGRAM" script --prompter mac > sheet 2> error || [ $? = 2 ]
+cmp mac before
