@@ -106,8 +106,9 @@ Words
   space beside a hint or a direction counts as it's written.
 - Figures are in British English: 105 is "one hundred and five", and 5% is "five per cent".
 - Four digits from 1100 to 2099 with no comma are a year, unless they have a currency sign, °, %,
-  bn or tn, or one of the words that README.md lists. Only a dash with no spaces makes a range for
-  that, so `1250 to 1300 miles` begins with a year, and so does `1250-1300 degrees`.
+  bn or tn, or one of the words that README.md lists. A range's first end only shares those across a
+  dash with no spaces, so `1250 to 1300 miles` begins with a year. "Degrees" and "per cent" don't
+  count when they're written as words.
 - A figure with a leading zero, or with more than fifteen digits, is read a digit at a time.
 - A dash between figures is "to", and one before a figure and after a space is "minus".
 - Ordinals, decades, decimals, percentages, degrees, clock times, ½ ⅓ ⅔ ¼ ¾, and sums in £, $ or €
@@ -160,5 +161,5 @@ Scripts and files
   never replaces a script or a part of one, even one that was piped in. That file may be in UTF-8,
   UTF-16 or Latin-1, and its lines may end in LF, CR, VT, FF, U+0085, U+2028 or U+2029.
 - `--spell-figures` writes the words that were timed. A hint or a direction inside an amount comes
-  after it, so `£3 [GFX] million` is "three million pounds [GFX]". A paragraph whose time would
-  change stays as it's written.
+  after it, so `£3 [GFX] million` is "three million pounds [GFX]". So does one before the am or pm
+  of a range's first time. A paragraph whose time would change stays as it's written.

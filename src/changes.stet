@@ -28,6 +28,7 @@ pub fn list(written: Segment, plan: Plan, first_marking: Optional?) -> List<Chan
     }
   }
 
+  // A passage that a kill has made stay has no marking in the plan.
   for passage in written.passages {
     optional = passage.optional else continue
     if plan.segment.held.has(optional) and planned_drops.has(optional.line) {
