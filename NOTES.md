@@ -1,14 +1,5 @@
 # Notes
 
-## Open questions
-- **Do the words after a passage's last clip go, if an earlier clip of it is killed above the
-  place?** They stay. That kill is ignored, so the clip counts as played, and the passage has a clip
-  that isn't killed. The other way would be to count it for this purpose alone.
-- **Does a row's first remaining clip stay, if all that blocked its passage goes with the kills?**
-  Say that the first two clips of three are killed, and the second's `@optional` also has a
-  direction. The third stays, since the ticket says so of every kill that used to be refused. The
-  other way would be to let it take the introduction, as it does if there's no direction.
-
 ## Rules that must always hold
 1. Directions and pronunciation hints never add reading time.
 2. Speech over pictures counts once, as whichever lasts longer.
@@ -56,8 +47,8 @@ Clips
   optional, the rest have to be in its passage.
 
 Retiming
-- `--from` takes a story's title exactly as the sheet prints it. Digits alone are always a line's
-  number, so a story called `1984` has to be given by its line.
+- `--from` takes a story's title exactly as it's written, with any unseen characters. Digits alone
+  are always a line's number, so a story called `1984` has to be given by its line.
 - If a reader's name has a line to itself, that's the paragraph's first line, so `--from` takes it
   and refuses the one below.
 - A paragraph of directions or punctuation is a place like any other, and so is an `@optional` with
@@ -85,7 +76,10 @@ Kills
   first after an introduction takes that into its passage, and has to stay if it has been read.
 - If deleting just the killed clips would get a row refused, the whole passage of its first
   remaining clip stays, as if it weren't optional. That's when a later clip of the row is outside
-  that passage, or something of another passage lies between it and the introduction.
+  that passage, or something of another passage lies between it and the introduction, even if that
+  goes with the kills.
+- A clip that's killed above the place counts as played, so its passage doesn't go with its other
+  clips, and the words after them stay.
 - A story is only `killed` if not even a direction remains. If all that remains is dropped, it's
   `dropped`. A passage of which nothing remains is neither a drop nor a change.
 - A line is given in digits alone. One that isn't a `@clip` is refused even above the place.
@@ -110,9 +104,11 @@ Words
   dash with no spaces, so `1250 to 1300 miles` begins with a year. "Degrees" and "per cent" don't
   count when they're written as words.
 - A figure with a leading zero, or with more than fifteen digits, is read a digit at a time.
-- A dash between figures is "to", and one before a figure and after a space is "minus".
+- A dash between figures is "to", and one before a figure and after a space is "minus". One after a
+  unit's letters is a hyphen, so `1250kg-1300kg` has no "to".
 - Ordinals, decades, decimals, percentages, degrees, clock times, ½ ⅓ ⅔ ¼ ¾, and sums in £, $ or €
-  (with k, m, bn or tn) are expanded as they're said. 1/2 is just "one" and "two".
+  (with k, m, bn or tn) are expanded as they're said, though `-1°C`, `£10-12.50`, `½ a million` and
+  `1000s` are worded badly. 1/2 is just "one" and "two".
 - Where a dash joins two amounts in one currency, and the second has k, m, bn, tn or the word for
   it, the currency is said once, last, whether or not the sign is repeated. Otherwise `£5-10` has it
   once and `£5-£10` twice.
@@ -135,7 +131,8 @@ Words
 
 Scripts and files
 - A line that starts with capitals and a colon has to name a presenter, and so a misspelled name is
-  refused. To have "BREAKING: …" read out, put the presenter's name in front of it.
+  refused. To have "BREAKING: …" read out, put the presenter's name in front of it. A line that
+  begins `Ben:` or `Ben (42) told us:` is refused too, if BEN is a presenter.
 - A paragraph of punctuation needs a presenter, so `---` is refused above a story's first name, and
   is "ANNA: ---" on the prompter below it.
 - A colon between two digits is a time's, so a name that ends in a digit needs a space after its
@@ -149,8 +146,9 @@ Scripts and files
 - Hints and directions don't hide a note, so a line such as `[CAM 2]// or 3` is refused.
 - A hint or a direction may run over any number of lines, but not past a blank one or one that
   begins with @.
-- A marker in the middle of a line is refused, unless it's in brackets. Characters that can't be
-  seen, such as a byte-order mark, are ignored at the start of a line and before a name.
+- A marker in the middle of a line is refused, unless it's in brackets in a paragraph. Characters
+  that can't be seen, such as a byte-order mark, are ignored at the start of a line and before a
+  name.
 - A script is UTF-8. Only its first mistake is reported, and then nothing is written. A stray
   bracket or marker may be reported at an earlier line of its paragraph.
 - A tab or a no-break space is read, and printed, as a space.
