@@ -163,11 +163,12 @@ test "words after a name between two wrapped directions are that presenter's" wi
   })
 }
 
-test "a misplaced name or note is a bad script, and nothing is written" with scenarios {
+test "a misplaced name, note or marking is a bad script, and nothing is written" with scenarios {
   (words, start) = each(
     ("ANNA: Thanks. [CAM 2] BEN: The river is still rising.", "backtime: line 5: BEN: has to be"),
     ("ANNA: Thanks.\n\nBEN\nThe river is still rising.", "backtime: line 7: BEN needs a colon"),
     ("ANNA: A man has been arrested. // check with legal", "backtime: line 5: a // note has to be"),
+    ("@optional 1\nANNA: Here is Jo.\n@end\n[ROLL VT]\n@clip 0:20", "backtime: line 9: this clip"),
   )
 
   with_tool(() => {
@@ -1069,5 +1070,258 @@ test "a dropped passage that a kill makes stay is back in" with scenarios {
   with_tool(() => {
     result = run_command("- --kill 11", input: report_and_goals.replace("18:00:44", "18:00:04"))
     expect result.exit_code == 1 and result.stdout.ends_with(ending)
+  })
+}
+
+test "passages that have begun, are dropped or are held are listed in the script's order"
+    with scenarios {
+  script = """
+    @presenter ANNA 60
+    @start 18:00:00
+    @story Floods
+    @optional 1 Background
+    ANNA: It rained all week.
+
+    The river rose by night.
+    @end
+    @story Prices
+    @optional 3 Wages
+    ANNA: Wages have not risen.
+    @end
+    @story Sport
+    ANNA: Here are the goals.
+    @clip 0:10 City
+    @optional 2 Second
+    @clip 0:15 United
+    @end
+    @clip 0:05 Rovers
+    @finish 18:00:24
+    """
+  sheet = """
+    18:00:04 to 18:00:24 (Finish)
+    Story          Written     Kept  Latest start  If uncut       Due
+    Floods (rest)   0:05.0   0:05.0      17:59:55  17:59:51  18:00:04
+    Prices          0:04.0  dropped      18:00:00  17:59:56  18:00:09
+    Sport           0:24.0   0:24.0      18:00:00  18:00:00  18:00:09
+    Killed:
+      line 15, saves 0:10.0 - Sport: City
+    As written it's 13 seconds over. Drop:
+      priority 3, line 10, saves 0:04.0 - Prices: Wages
+    Changes from the plan:
+      back in, line 4 - Floods: Background
+      now out, line 10 - Prices: Wages
+      back in, line 16 - Sport: Second
+    OVERRUN of 9 seconds.
+
+    """
+  with_tool(() => {
+    expect run_command("- --kill 15 --from 7 --at 18:00:04", input: script)
+      == CommandResult { exit_code: 1, stdout: sheet }
+  })
+}
+
+test "a passage is held even if what's in its way goes with the kills" with scenarios {
+  script = """
+    @presenter ANNA 60
+    @start 18:00:00
+    @story Football
+    ANNA: Here are the goals.
+    @clip 0:10 City
+    @optional 1 Second
+    [ROLL UNITED]
+    @clip 0:10 United
+    @end
+    @optional 1 Third
+    @clip 0:10 Rovers
+    @end
+    @story Rugby
+    ANNA: Here are the tries.
+    @clip 0:10 Bath
+    @optional 2 Second
+    @clip 0:10 Sale
+    @end
+    @optional 2 Third
+    @clip 0:10 Exeter
+    @end
+    @finish 18:00:12
+    """
+  sheet = """
+    18:00:00 to 18:00:12 (Finish)
+    Story     Written     Kept  Latest start  If uncut
+    Football   0:14.0   0:14.0      17:59:58  17:59:44
+    Rugby      0:14.0  dropped      18:00:12  17:59:58
+    Killed:
+      line 5, saves 0:10.0 - Football: City
+      line 8, saves 0:10.0 - Football: United (and its passage)
+      line 15, saves 0:10.0 - Rugby: Bath
+      line 17, saves 0:10.0 - Rugby: Sale (and its passage)
+    As written it's 16 seconds over. Drop:
+      priority 2, line 19, saves 0:14.0 - Rugby: Third (clip and introduction)
+    Changes from the plan:
+      back in, line 10 - Football: Third
+    OVERRUN of 2 seconds.
+
+    """
+  with_tool(() => {
+    expect run_command("- --kill 5 --kill 8 --kill 15 --kill 17", input: script)
+      == CommandResult { exit_code: 1, stdout: sheet }
+  })
+}
+
+test "the words after a passage's clips stay if one of them is killed above the place"
+    with scenarios {
+  script = """
+    @presenter ANNA 60
+    @start 18:00:00
+    @story Otters
+    @optional 1 Cubs
+    ANNA: Otters are back.
+    @clip 0:10 Bank
+    @clip 0:12 Holt
+    Lovely to see.
+    @end
+    @finish 18:00:30
+    """
+  sheet = """
+    18:00:20 to 18:00:30 (Finish)
+    Story          Written    Kept  Latest start  If uncut       Due
+    Otters (rest)   0:03.0  0:03.0      18:00:27  18:00:27  18:00:20
+    Killed:
+      line 7, saves 0:12.0 - Otters: Holt
+    Fits, with 7 seconds to fill.
+
+    """
+  with_tool(() => {
+    expect run_command("- --kill 6 --kill 7 --from 7 --at 18:00:20", input: script)
+      == CommandResult { stdout: sheet }
+  })
+}
+
+test "pictures count once, and of two equal passages the later is dropped" with scenarios {
+  script = """
+    @presenter ANNA 60
+    @start 18:00:00
+    @story Floods
+    @pictures 0:03 Aerials
+    ANNA: The river is still rising tonight.
+    @end
+    @optional 1 Advice
+    Take care.
+    @end
+    @story Prices
+    @pictures 0:10 Shops
+    ANNA: Prices rose.
+    @end
+    @optional 2 Graph
+    @pictures 0:20
+    @end
+    @end
+    @optional 3 May
+    They rose in May.
+    @end
+    @optional 3 June
+    They rose in June.
+    @end
+    @finish 18:00:22
+    """
+  sheet = """
+    18:00:00 to 18:00:22 (Finish)
+    Story   Written    Kept  Latest start  If uncut
+    Floods   0:08.0  0:08.0      18:00:00  17:59:36
+    Prices   0:38.0  0:14.0      18:00:08  17:59:44
+    As written it's 24 seconds over. Drop:
+      priority 2, line 14, saves 0:20.0 - Prices: Graph
+      priority 3, line 21, saves 0:04.0 - Prices: June
+    On time.
+
+    """
+  with_tool(() => {
+    expect run_command("-", input: script) == CommandResult { stdout: sheet }
+  })
+}
+
+test "unusual figures are timed as they're said" with scenarios {
+  script = """
+    @presenter ANNA 60
+    @start 18:00:00
+    @story Ordinal
+    ANNA: 21st, 20st
+    @story Decade
+    ANNA: 1990s
+    @story Code
+    ANNA: 0800
+    @story Cold
+    ANNA: -5°C
+    @story Price
+    ANNA: £4.50 or £0.50
+    @story Unknown
+    ANNA: £2½b
+    @story Run
+    ANNA: 9am-10km
+    @story Close
+    ANNA: 9am-5.00
+    @story Walk
+    ANNA: 1250-1350½ km
+    @finish 18:01:00
+    """
+  sheet = """
+    18:00:00 to 18:01:00 (Finish)
+    Story    Written    Kept  Latest start  If uncut
+    Ordinal   0:04.0  0:04.0      18:00:09  18:00:09
+    Decade    0:02.0  0:02.0      18:00:13  18:00:13
+    Code      0:04.0  0:04.0      18:00:15  18:00:15
+    Cold      0:04.0  0:04.0      18:00:19  18:00:19
+    Price     0:06.0  0:06.0      18:00:23  18:00:23
+    Unknown   0:05.0  0:05.0      18:00:29  18:00:29
+    Run       0:04.0  0:04.0      18:00:34  18:00:34
+    Close     0:05.0  0:05.0      18:00:38  18:00:38
+    Walk      0:17.0  0:17.0      18:00:43  18:00:43
+    Fits, with 9 seconds to fill.
+
+    """
+  with_tool(() => {
+    expect run_command("-", input: script) == CommandResult { stdout: sheet }
+  })
+}
+
+test "wrapped directions are rejoined in a script with CR LF and a byte-order mark" with scenarios {
+  script = """
+    @presenter ANNA 60
+    @presenter BEN 30
+    @start 18:00:00
+    @story Caption
+    ANNA: The mayor [SUPER
+    BEN: Jane Doe
+    TITLE: Mayor] spoke.
+    @story Turn
+    ANNA: Thanks. [turn to
+    the desk] BEN: Good evening.
+    @story Hint
+    ANNA:
+    Nguyen \{nwen}'s
+    // check
+    over[CAM 2]now
+    @finish 18:00:20
+    """
+  sheet = """
+    18:00:00 to 18:00:20 (Finish)
+    Story    Written    Kept  Latest start  If uncut
+    Caption   0:03.0  0:03.0      18:00:09  18:00:09
+    Turn      0:05.0  0:05.0      18:00:12  18:00:12
+    Hint      0:03.0  0:03.0      18:00:17  18:00:17
+    Fits, with 9 seconds to fill.
+
+    """
+  with_tool(() => {
+    expect run_command("-", input: "\u{feff}{script}\n".replace("\n", "\r\n"))
+      == CommandResult { stdout: sheet }
+  })
+}
+
+test "a prompter copy that can't be saved exits with 3, and no sheet is printed" with scenarios {
+  with_tool(() => {
+    result = run_command("news.txt --prompter none/copy.txt")
+    expect result.exit_code == 3 and result.stdout == ""
+    expect result.stderr.starts_with("backtime: can't save the prompter copy: ")
   })
 }
