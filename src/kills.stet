@@ -3,7 +3,7 @@ part proofs/kills
 
 import ./draft { Draft, Entry, entries_of, introduces, is_clip, is_in_another_passage, is_spoken }
 import ./passage {
-  Heading, Optional, Passage, has_speech, keeps_clips_with_introductions, leads_into,
+  Heading, Marking, Optional, Passage, has_speech, keeps_clips_with_introductions, leads_into,
 }
 import ./script { Extent, Kill, Place, Segment }
 
@@ -29,33 +29,34 @@ spec fn leads_to_kills(entries: [Entry], words: Int, at: Int, lines: Set<Int>) -
 }
 
 // It's the marking of an optional passage that has clips, and all of those are killed.
-spec fn is_passage_killed(entries: [Entry], optional: Optional?, lines: Set<Int>) -> Bool {
-  optional is not none
-    and (any entry in entries { entry.optional == optional and is_clip(entry) })
+spec fn is_passage_killed(entries: [Entry], marking: Marking, lines: Set<Int>) -> Bool {
+  marking is :optional(_)
+    and (any entry in entries { entry.marking == marking and is_clip(entry) })
     and every entry in entries {
-      if entry.optional == optional and is_clip(entry) { is_killed(entry, lines) }
+      if entry.marking == marking and is_clip(entry) { is_killed(entry, lines) }
     }
 }
 
 fn killed_passages(entries: [Entry], lines: Set<Int>) -> Set<Optional> {
   claim every optional: Optional {
-    result.has(optional) == is_passage_killed(entries, optional, lines)
+    result.has(optional) == is_passage_killed(entries, :optional(optional), lines)
   }
 
   var with_kill = Set<Optional>(), with_clip_left = Set<Optional>()
   for at, entry in entries {
     invariant every optional: Optional {
-      with_kill.has(optional)
-        == any done in entries[..at] { done.optional == optional and is_killed(done, lines) }
+      with_kill.has(optional) == any done in entries[..at] {
+        done.marking == :optional(optional) and is_killed(done, lines)
+      }
     }
 
     invariant every optional: Optional {
       with_clip_left.has(optional) == any done in entries[..at] {
-        done.optional == optional and is_clip(done) and not is_killed(done, lines)
+        done.marking == :optional(optional) and is_clip(done) and not is_killed(done, lines)
       }
     }
 
-    if is_clip(entry) and entry.optional is some(optional) {
+    if is_clip(entry) and entry.marking is :optional(optional) {
       if is_killed(entry, lines) { with_kill.add(optional) } else { with_clip_left.add(optional) }
     }
   }
@@ -64,7 +65,7 @@ fn killed_passages(entries: [Entry], lines: Set<Int>) -> Set<Optional> {
 }
 
 fn is_in(entry: Entry, passages: Set<Optional>) -> Bool {
-  entry.optional is some(optional) and passages.has(optional)
+  entry.marking is :optional(optional) and passages.has(optional)
 }
 
 // Finds the last clip that the entry at `words` introduces, if every one of them is killed.
@@ -101,7 +102,7 @@ fn losses(entries: [Entry], lines: Set<Int>, items_over: Size) -> List<Bool> {
     result[at]
       == (is_killed(entries[at], lines)
         or (at >= items_over
-          and (is_passage_killed(entries, entries[at].optional, lines)
+          and (is_passage_killed(entries, entries[at].marking, lines)
             or any words in 0..entries.size { leads_to_kills(entries, words, at, lines) })))
   }
 
@@ -127,7 +128,7 @@ fn losses(entries: [Entry], lines: Set<Int>, items_over: Size) -> List<Bool> {
 
   // Nothing still to come of an optional passage outlasts its clips.
   claim every at in items_over..entries.size {
-    if is_passage_killed(entries, entries[at].optional, lines) { result[at] }
+    if is_passage_killed(entries, entries[at].marking, lines) { result[at] }
   }
 
   passages = killed_passages(entries, lines)
@@ -141,7 +142,7 @@ fn losses(entries: [Entry], lines: Set<Int>, items_over: Size) -> List<Bool> {
       goes[at]
         == (is_killed(entries[at], lines)
           or (at >= items_over
-            and (is_passage_killed(entries, entries[at].optional, lines)
+            and (is_passage_killed(entries, entries[at].marking, lines)
               or any done in 0..words { leads_to_kills(entries, done, at, lines) })))
     }
 
@@ -166,7 +167,7 @@ fn list_kills(story: Str, entries: [Entry], goes: [Bool], lines: Set<Int>) -> Li
       (saving, extent) = (0, :clip)
     }
 
-    if is_in(entry, passages) and entries.get(at + 1)?.optional != entry.optional {
+    if is_in(entry, passages) and entries.get(at + 1)?.marking != entry.marking {
       edit last = kills[kills.size - 1]
       last.saving += saving
       last.extent = :passage
@@ -181,9 +182,10 @@ fn list_kills(story: Str, entries: [Entry], goes: [Bool], lines: Set<Int>) -> Li
 // another passage is in the way, or a later clip is outside it.
 fn blocked_passage(row: [Entry]) -> Optional? {
   first = try row.find_where(is_clip)
-  optional = try row[first].optional
-  is_blocked = row[..first].any(entry => is_in_another_passage(entry, optional))
-    or row[first..].any(entry => is_clip(entry) and entry.optional != optional)
+  marking = row[first].marking
+  :optional(optional) = marking else return none
+  is_blocked = row[..first].any(entry => is_in_another_passage(entry, marking))
+    or row[first..].any(entry => is_clip(entry) and entry.marking != marking)
   if is_blocked { optional } else { none }
 }
 
@@ -191,7 +193,7 @@ fn blocked_passage(row: [Entry]) -> Optional? {
 fn held_passages(entries: [Entry], lines: Set<Int>) -> Set<Optional> {
   var held = Set<Optional>()
   for words, entry in entries {
-    if not is_spoken(entry) or entry.optional is not none { continue }
+    if not is_spoken(entry) or entry.marking is :optional(_) { continue }
     after = entries[words + 1..]
     end = after.find_where(is_spoken) else after.size
     row = after[..end].filter(later => not is_killed(later, lines))
@@ -210,7 +212,12 @@ fn remainder(heading: Heading, entries: [Entry], goes: [Bool], held: Set<Optiona
   var draft = Draft(Heading { ..heading, has_kill: goes.has(true) })
   for at, entry in entries {
     if not goes[at] {
-      draft.add(entry.item, if is_in(entry, held) { none } else { entry.optional }) catch _ {
+      marking: Marking = match entry.marking {
+        :optional(optional) if held.has(optional) => :held(optional)
+        else => entry.marking
+      }
+
+      draft.add(entry.item, marking) catch _ {
         panic("a passage that can't take its introduction is held")
       }
     }
@@ -222,10 +229,7 @@ fn remainder(heading: Heading, entries: [Entry], goes: [Bool], held: Set<Optiona
 fn entries_in(passages: [Passage]) -> List<Entry> {
   claim result == entries_of(passages)
 
-  passages.flat_map(passage => passage.items.map(item => Entry {
-    item,
-    optional: passage.optional,
-  }))
+  passages.flat_map(passage => passage.items.map(item => Entry { item, marking: passage.marking }))
 }
 
 spec fn plays(segment: Segment, line: Int) -> Bool {
@@ -246,7 +250,7 @@ fn kill_in_segment(segment: Segment, lines: Set<Int>, place: Place?) -> Segment 
     and result.ending == segment.ending
   claim every line in lines { not plays(result, line) }
 
-  var stories = List<Draft>(), kills = List<Kill>(), held = Set<Optional>()
+  var stories = List<Draft>(), kills = List<Kill>()
   proof chunks_are_stories(segment.passages)
   for passages in segment.passages.chunks_by(passage => passage.heading) {
     invariant every story in stories {
@@ -264,12 +268,11 @@ fn kill_in_segment(segment: Segment, lines: Set<Int>, place: Place?) -> Segment 
     proof entries_share_markings(passages, passages.size)
     goes = losses(entries, lines, items_over)
     kills.append(list_kills(heading.title, entries, goes, lines))
-    held.add_all(held_passages(entries, lines))
-    stories.push(remainder(heading, entries, goes, held))
+    stories.push(remainder(heading, entries, goes, held_passages(entries, lines)))
   }
 
   prove every story in stories { has_none_of(story.passages(), lines) }
-  Segment(segment.start, stories, segment.deadline, segment.ending, kills, held)
+  Segment(segment.start, stories, segment.deadline, segment.ending, kills)
 }
 
 fn clip_lines(segments: [Segment]) -> Set<Int> {

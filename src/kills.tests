@@ -11,7 +11,7 @@ fn killed(story: Str, lines: Str, from: Int? = none) -> Segment {
 
 // Gives each passage's priority, or 0 if it has to stay, and its seconds.
 fn outline(segment: Segment) -> List<(Int, Int)> {
-  segment.passages.map(passage => (passage.optional?.priority else 0, passage.length() / second))
+  segment.passages.map(passage => (passage.priority() else 0, passage.length() / second))
 }
 
 // Gives each kill's line, and the seconds that it saves.
@@ -47,8 +47,8 @@ test "an optional clip that's now the first takes the introduction into its pass
 
 test "the next clip's passage stays if a later clip needs the introduction too" {
   row = "A: a\n@clip 0:10\n@optional 1\n@clip 0:20\n@end\n"
-  expect outline(killed(row + "@clip 0:30", "5")) == [(0, 51)]
-  expect outline(killed(row + "@optional 2\n@clip 0:30\n@end", "5")) == [(0, 21), (2, 30)]
+  expect outline(killed(row + "@clip 0:30", "5")) == [(0, 1), (0, 20), (0, 30)]
+  expect outline(killed(row + "@optional 2\n@clip 0:30\n@end", "5")) == [(0, 1), (0, 20), (2, 30)]
   last = each("@clip 0:30", "@optional 2\n@clip 0:30\n@end")
   expect savings(killed(row + last, "5 7")) == [(5, 10), (7, 20)]
 }
@@ -57,7 +57,7 @@ test "the next clip's passage stays if another lies between it and the introduct
   between = "A: a\n@clip 0:10\n@optional 1\n@pictures 0:04\n@end\n"
   last = "@end\n@optional 2\n@clip 0:30\n\nb\n@end"
   expect outline(killed(between + last, "5")) == [(0, 1), (1, 4), (0, 31)]
-  expect outline(killed("{between}@clip 0:20\n{last}", "5 9")) == [(0, 32)]
+  expect outline(killed("{between}@clip 0:20\n{last}", "5 9")) == [(0, 1), (0, 31)]
 }
 
 test "what's above the place is neither killed nor saved" {

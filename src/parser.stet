@@ -3,7 +3,7 @@ import unicode
 import ./clock
 import ./draft { Draft }
 import ./markers { Marker }
-import ./passage { Heading, Optional }
+import ./passage { Heading, Marking, Optional }
 import ./script { Place, Script, Segment }
 import ./speech { Presenter, Speech }
 import ./story { Clip, Item, Paragraph, Pictures }
@@ -46,7 +46,8 @@ fn next_place(draft: Draft, line: Int) -> Place {
 fn Parser.add_item(edit self, take item: Item, line: Int) {
   edit story = @story else fail Mistake { line, message: "this needs a @story above it" }
   @script.places.push(next_place(story.draft, line))
-  story.draft.add(item, @optional) catch _ {
+  marking: Marking = if @optional is some(optional) { :optional(optional) } else { :unmarked }
+  story.draft.add(item, marking) catch _ {
     fail Mistake {
       line,
       message: "this clip and its introduction have to be in the same @optional passage",

@@ -155,7 +155,7 @@ test "a paragraph's place is the line where its name, or a direction before that
 
 // Gives each passage's priority, or 0 if it has to stay, and its seconds.
 fn outline(lines: Str) -> List<(Int, Int)> {
-  passages_of(lines).map(passage => (passage.optional?.priority else 0, passage.length() / second))
+  passages_of(lines).map(passage => (passage.priority() else 0, passage.length() / second))
 }
 
 test "optional passages stay apart, even side by side" {

@@ -10,9 +10,20 @@ pub type Priority = Int where it >= 1  // 1 is the first to go.
 // The marker that makes a passage optional.
 pub data Optional { priority: Priority, label: Text, line: Int }
 
+// Only an optional passage can be dropped. A held one was optional, but now has to stay, because it
+// has begun or because a kill has left it the first clip after an introduction that it can't take.
+pub type Marking = unmarked | optional(Optional) | held(Optional)
+
 // A run of one story's items, which stay or go together. Every story has at least one passage, even
 // if that's empty.
-pub data Passage { heading: Heading, items: List<Item>, optional: Optional? }
+pub data Passage { heading: Heading, items: List<Item>, marking: Marking }
+
+pub fn Passage.priority(self) -> Priority? {
+  claim (result is none) == (@marking is not :optional(_))
+  claim if @marking is :optional(optional) { result == optional.priority }
+
+  if @marking is :optional(optional) { optional.priority } else { none }
+}
 
 pub fn Passage.length(self) -> Length {
   // The plan's claims rest on this, so they wouldn't notice an item that it left out.
@@ -39,17 +50,24 @@ fn takes_time(item: Item) -> Bool { item.length() > 0 or item.is_spoken() }
 pub fn Passage.rest(self, items_over: Size) -> Passage {
   require items_over <= @items.size
   claim result.heading == @heading and result.items == @items[items_over..]
-  claim result.optional == if has_begun(@items[..items_over]) { none } else { @optional }
+  claim result.marking == marking_after(@marking, @items[..items_over])
 
   Passage {
     heading: @heading,
     items: @items[items_over..],
-    optional: if @items[..items_over].any(takes_time) { none } else { @optional },
+    marking: match @marking {
+      :optional(optional) if @items[..items_over].any(takes_time) => :held(optional)
+      else => @marking
+    },
   }
 }
 
 pub spec fn has_begun(items_over: [Item]) -> Bool {
   any item in items_over { item.length() > 0 or item.is_spoken() }
+}
+
+pub spec fn marking_after(marking: Marking, items_over: [Item]) -> Marking {
+  if has_begun(items_over) and marking is :optional(optional) { :held(optional) } else { marking }
 }
 
 pub spec fn has_speech(items: [Item]) -> Bool {
@@ -92,8 +110,10 @@ pub spec fn keeps_clips_with_introductions(passages: [Passage]) -> Bool {
   every words in 0..passages.size {
     every clip in 0..passages.size {
       if leads_into(passages, words, clip) {
-        passages[words].optional is none
-          and if leads_straight_into(passages, words, clip) { passages[clip].optional is none }
+        passages[words].marking is not :optional(_)
+          and if leads_straight_into(passages, words, clip) {
+            passages[clip].marking is not :optional(_)
+          }
       }
     }
   }

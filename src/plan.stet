@@ -94,12 +94,12 @@ pub fn Plan.new(segment: Segment) -> Plan {
   claim result.segment == segment
   claim every at in 0..result.slots.size {
     result.slots[at].length == segment.passages[at].length()
-      and result.slots[at].priority == segment.passages[at].optional?.priority
+      and result.slots[at].priority == segment.passages[at].priority()
   }
 
   claim every at in 0..result.slots.size {
     if result.slots[at].is_dropped {
-      segment.passages[at].optional is some(optional)
+      segment.passages[at].marking is :optional(optional)
         and kept_time(result.slots) + result.slots[at].length > available
         and kept_time_from(result.slots, optional.priority) + result.slots[at].length > available
     }
@@ -107,10 +107,8 @@ pub fn Plan.new(segment: Segment) -> Plan {
 
   claim if result.outcome is :over(_) { kept_time(result.slots) == required_time(result.slots) }
 
-  var slots = segment.passages.map(passage => Slot {
-    length: passage.length(),
-    priority: passage.optional?.priority,
-  })
+  var slots =
+    segment.passages.map(passage => Slot { length: passage.length(), priority: passage.priority() })
 
   lengths = slots.map(slot => slot.length)
   drops.propose(edit slots, segment.deadline - segment.start)

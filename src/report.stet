@@ -74,7 +74,7 @@ fn drop_list(plan: Plan) -> Text {
   :over(seconds) = plan.uncut_outcome else return ""
   var drops = List<(Priority, Text)>()
   for at, passage in plan.segment.passages {
-    if plan.slots[at].is_dropped and passage.optional is some(optional) {
+    if plan.slots[at].is_dropped and passage.marking is :optional(optional) {
       drops.push((optional.priority, describe_drop(passage, optional, plan.slots[at].length)))
     }
   }
@@ -119,14 +119,8 @@ pub fn write(script: Script, plans: [Plan], retimed: Retiming? = none) -> Text {
 
     // Only the place or a kill can change a segment's drops.
     written = script.segments[script.segments.size - plans.size + at]
-    changed: List<Change> = if at == 0 and retimed is some(left) {
-      changes.list(written, plan, left.first_marking)
-    } else if not plan.segment.kills.is_empty() {
-      changes.list(written, plan, plan.segment.passages[0].optional)
-    } else {
-      []
-    }
-
+    is_changed = (at == 0 and retimed is not none) or not plan.segment.kills.is_empty()
+    changed: List<Change> = if is_changed { changes.list(written, plan) } else { [] }
     sections.add(segment_report(plan, retimed, changed))
   }
 

@@ -1,6 +1,6 @@
 // What's left of a programme that's on air, from a place that's reached at a given time.
 import ./clock { show_time }
-import ./passage { Optional, has_speech, leads_into, leads_straight_into }
+import ./passage { has_speech, leads_into, leads_straight_into }
 import ./plan { Plan }
 import ./script { Place, Script, Segment, is_left_from }
 
@@ -12,8 +12,7 @@ pub data Position { place: Place, time: Int }
 
 pub type Retiming {
   pub readonly place: Place,
-  pub readonly segments: List<Segment>,   // The first begins at the place.
-  pub readonly first_marking: Optional?,  // The place's passage had this, even if it has begun.
+  pub readonly segments: List<Segment>,  // The first begins at the place.
 }
 
 // Lists the lines of the stories that have this title.
@@ -81,11 +80,9 @@ pub fn Retiming.new(whole: [Segment], position: Position) -> Retiming {
   }
 
   current = find_segment(whole, position.place)
-  passages = whole[current].passages
   var segments: List<Segment> = [whole[current].rest(position.place, position.time)]
   segments.extend(whole[current + 1..])
-  first_marking = passages[passages.size - segments[0].passages.size].optional
-  Retiming { place: position.place, segments, first_marking }
+  Retiming { place: position.place, segments }
 }
 
 // A passage is only dropped if none of it has been on air, and so all of its time is saved.
@@ -96,13 +93,13 @@ pub proof fn nothing_is_cut_off(whole: Segment, left: Segment, place: Place) {
   claim if Plan(left) returns plan {
     every at in 0..plan.slots.size {
       if plan.slots[at].is_dropped {
-        whole.passages[first + at].optional is not none
+        whole.passages[first + at].marking is :optional(_)
           and plan.slots[at].length == whole.passages[first + at].length()
       }
     }
   }
 
-  prove if left.passages[0].optional is not none {
+  prove if left.passages[0].marking is :optional(_) {
     left.passages[0].length() == whole.passages[first].length()
   }
 }

@@ -2,7 +2,7 @@
 import ./clock { Length }
 import ./draft { Draft }
 import ./passage {
-  Optional, Passage, has_begun, keeps_clips_with_introductions, leads_into, leads_straight_into,
+  Passage, keeps_clips_with_introductions, leads_into, leads_straight_into, marking_after,
 }
 import ./story { Clip }
 
@@ -19,8 +19,6 @@ pub type Segment {
   pub readonly deadline: Int,
   pub readonly ending: Text,
   pub readonly kills: List<Kill>,  // These have been taken out of the passages.
-  // The kills have made these passages stay, so they're unmarked.
-  pub readonly held: Set<Optional>,
 }
   claim keeps_clips_with_introductions(@passages)
 
@@ -36,7 +34,6 @@ pub fn Segment.new(
   deadline: Int,
   ending: Str,
   take kills: List<Kill> = [],
-  take held: Set<Optional> = Set(),
 ) -> Segment {
   require every at in 1..stories.size { stories[at - 1].heading.line < stories[at].heading.line }
   claim result.start == start and result.deadline == deadline and result.ending == ending
@@ -55,7 +52,7 @@ pub fn Segment.new(
     passages.append(story.passages())
   }
 
-  Segment { start, passages, deadline, ending, kills, held }
+  Segment { start, passages, deadline, ending, kills }
 }
 
 // What's left from partway through the passage at `first`, which is reached at `time`.
@@ -66,18 +63,11 @@ fn Segment.cut(self, first: Size, items_over: Size, time: Int) -> Segment {
 
   var passages: List<Passage> = [@passages[first].rest(items_over)]
   passages.extend(@passages[first + 1..])
-  Segment {
-    start: time,
-    passages,
-    deadline: @deadline,
-    ending: @ending,
-    kills: @kills,
-    held: @held,
-  }
+  Segment { start: time, passages, deadline: @deadline, ending: @ending, kills: @kills }
 }
 
 // Says that `left` has the passages of `whole` without the earlier stories, and without the items
-// of the place's story that are above it. Only the first passage can have lost its marking.
+// of the place's story that are above it. Only the first passage's marking can change.
 pub spec fn is_left_from(left: Segment, whole: Segment, place: Place) -> Bool {
   story =
     whole.passages.find_where(passage => passage.heading.line == place.story_line) else return false
@@ -92,7 +82,7 @@ pub spec fn is_left_from(left: Segment, whole: Segment, place: Place) -> Bool {
     and 0 <= items_over <= was.items.size
     and now.heading == was.heading
     and now.items == was.items[items_over..]
-    and now.optional == if has_begun(was.items[..items_over]) { none } else { was.optional }
+    and now.marking == marking_after(was.marking, was.items[..items_over])
 }
 
 // What's left from a place in one of its stories, which is reached at `time`. A passage that's over

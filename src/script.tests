@@ -6,9 +6,8 @@ import ./parser
 fn outline_from(line: Int, story: Str, pace: Int = 60) -> List<(Int, Int)> {
   script = parser.parse("@presenter A {pace}\n@start 0:00:00\n@story S\n{story}\n@finish 0:01:00")
   place = script.places.first_where(place => place.line == line) else panic("no such place")
-  script.segments[0].rest(place, 0).passages.map(passage => {
-    (passage.optional?.priority else 0, passage.length() / second)
-  })
+  script.segments[0].rest(place, 0).passages
+    .map(passage => { (passage.priority() else 0, passage.length() / second) })
 }
 
 test "what's above a place is left out, and a passage that has begun has to stay" {

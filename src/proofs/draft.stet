@@ -4,7 +4,7 @@ part of draft
 spec fn are_cut_from(passages: [Passage], entries: [Entry], bounds: [Int]) -> Bool {
   are_runs(entries, bounds) and passages.size == bounds.size - 1 and every run in 0..passages.size {
     passages[run].items == entries[bounds[run]..bounds[run + 1]].map(entry => entry.item)
-      and passages[run].optional == entries[bounds[run]].optional
+      and passages[run].marking == entries[bounds[run]].marking
   }
 }
 
@@ -53,8 +53,8 @@ proof fn parted_introduction_stays(
   clip: Int,
 ) {
   require are_cut_from(passages, draft.entries, bounds) and leads_into(passages, words, clip)
-  claim passages[words].optional is none
-  claim if leads_straight_into(passages, words, clip) { passages[clip].optional is none }
+  claim passages[words].marking is not :optional(_)
+  claim if leads_straight_into(passages, words, clip) { passages[clip].marking is not :optional(_) }
 
   entries = draft.entries
   nothing_between(entries, bounds, passages, words + 1, clip)
@@ -70,7 +70,7 @@ proof fn parted_introduction_stays(
     bounds[words] + (passages[words].items.find_last_where(item => item.is_spoken()) else 0)
   first_clip = bounds[clip] + (passages[clip].items.find_where(item => item is :clip(_)) else 0)
   prove introduces(entries, last_words, first_clip)
-  prove entries[bounds[words + 1]].optional != entries[last_words].optional
+  prove entries[bounds[words + 1]].marking != entries[last_words].marking
   prove if leads_straight_into(passages, words, clip) {
     is_first_clip(entries, last_words, first_clip)
   }

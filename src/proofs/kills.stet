@@ -5,8 +5,8 @@ part of kills
 spec fn clips_share_markings(entries: [Entry]) -> Bool {
   every words in 0..entries.size {
     every clip in 0..entries.size {
-      if introduces(entries, words, clip) and entries[words].optional is not none {
-        entries[clip].optional == entries[words].optional
+      if introduces(entries, words, clip) and entries[words].marking is :optional(_) {
+        entries[clip].marking == entries[words].marking
       }
     }
   }
@@ -53,7 +53,7 @@ proof fn entries_share_markings(passages: [Passage], count: Int) {
   claim every words in 0..entries.size {
     if is_spoken(entries[words])
         and every later in words + 1..entries.size { not is_spoken(entries[later]) } {
-      last >= 0 and entries[words].optional == passages[last].optional
+      last >= 0 and entries[words].marking == passages[last].marking
     }
   }
 
@@ -61,13 +61,13 @@ proof fn entries_share_markings(passages: [Passage], count: Int) {
     entries_share_markings(passages, count - 1)
     earlier = entries_of(passages[..count - 1])
     added = passages[count - 1]
-    prove entries == earlier + added.items.map(item => Entry { item, optional: added.optional })
+    prove entries == earlier + added.items.map(item => Entry { item, marking: added.marking })
 
     prove every words in 0..earlier.size {
       every clip in earlier.size..entries.size {
         if introduces(entries, words, clip) {
           leads_into(passages, last_with_speech(passages, count - 1), count - 1)
-            and entries[words].optional is none
+            and entries[words].marking is not :optional(_)
         }
       }
     }
