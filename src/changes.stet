@@ -18,7 +18,8 @@ fn dropped_lines(plan: Plan) -> Set<Int> {
 }
 
 // Takes a segment as it's written, and the plan for what's left of it.
-pub fn list(written: Segment, plan: Plan) -> List<Change> {
+fn list(written: Segment, plan: Plan) -> List<Change> {
+  if plan.segment.is_as_written() { return [] }  // This saves planning it a second time.
   planned_drops = dropped_lines(Plan(written))
   var changes = List<Change>()
   for at, passage in plan.segment.passages {
@@ -30,4 +31,10 @@ pub fn list(written: Segment, plan: Plan) -> List<Change> {
   }
 
   changes
+}
+
+// Lists each plan's changes. The plans are for the last of the written segments.
+pub fn list_all(written: [Segment], plans: [Plan]) -> List<List<Change>> {
+  first = written.size - plans.size
+  List.filled_by(plans.size, at => list(written[first + at], plans[at]))
 }

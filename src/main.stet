@@ -5,6 +5,7 @@
 import cli
 import io
 import system
+import ./changes
 import ./drops { kept_time }
 import ./kills
 import ./markers
@@ -93,7 +94,7 @@ fn after_kills(script: Script, names: [Text], place: Place?) -> List<Segment>? {
 fn run(options: Options) -> Exit {
   // The sheet, the prompter copy and the exit code come from the same plans, of every segment
   // that's left after the kills.
-  claim before report.write(_, plans, _) {
+  claim before report.write(_, plans, _, _) {
     any parser.parse(_) returned script {
       any after_kills(written, names, above) returned killed {
         remaining = killed else script.segments
@@ -116,12 +117,12 @@ fn run(options: Options) -> Exit {
     }
   }
 
-  claim before report.write(_, plans, _) {
+  claim before report.write(_, plans, _, _) {
     every prompter.write(_, prompted, _) returned _ { prompted == plans }
   }
 
   claim if succeeds {
-    any report.write(_, plans, _) returned _ { result == exit_for(plans) }
+    any report.write(_, plans, _, _) returned _ { result == exit_for(plans) }
   }
 
   claim if succeeds and options.prompter is not none {
@@ -157,7 +158,8 @@ fn run(options: Options) -> Exit {
     }
   }
 
-  io.write_stdout(report.write(script, plans, retimed)) catch e {
+  sheet = report.write(script.title, plans, changes.list_all(script.segments, plans), retimed)
+  io.write_stdout(sheet) catch e {
     fail Failure { exit: :lost_output, message: "the timing sheet is incomplete: {e.unquoted()}" }
   }
 

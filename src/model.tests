@@ -1,13 +1,14 @@
 // Compares whole generated scripts with a plain model. The model counts in exact ticks, and drops
 // as an editor would: by priority until it fits, and then putting back what there's room for.
 import unicode
+import ./changes
 import ./kills
 import ./parser
 import ./plan { Plan }
 import ./prompter
 import ./report
 import ./retiming { Position, Retiming }
-import ./script { Place }
+import ./script { Place, Script }
 
 const ticks_a_second = 21
 
@@ -275,7 +276,7 @@ fn Model.write_story(edit self, title: Str, parts: Story) -> List<Placed> {
   story
 }
 
-fn Model.add_section(edit self, section: Section, changes: Str = "") {
+fn Model.add_section(edit self, section: Section, changed: Str = "") {
   (parts, drops) = (parts_of(section.stories), section.drops())
   available = section.deadline - section.start
   spare = available - length_of(without(parts, drops))
@@ -290,7 +291,7 @@ fn Model.add_section(edit self, section: Section, changes: Str = "") {
   }
 
   for mark in drops { @sheet.add(model_drop_line(section.stories, mark)) }
-  if not changes.is_empty() { @sheet.add("Changes from the plan:\n{changes}") }
+  if not changed.is_empty() { @sheet.add("Changes from the plan:\n{changed}") }
   @sheet.add("{model_verdict(spare)}\n")
 
   for story in section.stories {
@@ -511,11 +512,15 @@ pub fn Model.pick_clips(self, bits: u16) -> List<Int> {
   range_of(lines.size).filter(at => ((bits >> (at % 16)) & 1) == 1).map(at => lines[at])
 }
 
+fn sheet_for(script: Script, plans: [Plan], retimed: Retiming? = none) -> Text {
+  report.write(script.title, plans, changes.list_all(script.segments, plans), retimed)
+}
+
 fn compare_with_model(bulletin: Bulletin) {
   model = Model(bulletin)
   script = parser.parse(model.source())
   plans = script.segments.map(segment => Plan(segment))
-  expect report.write(script, plans) == model.sheet
+  expect sheet_for(script, plans) == model.sheet
   expect prompter.write(script.title, plans, :as_written) == model.prompter_copy()
   expect prompter.write(script.title, plans, :in_words)
     == model.prompter_copy().replace("} 21 [", "} twenty-one [")
@@ -545,7 +550,7 @@ fn compare_retimings_with_model(bulletin: Bulletin, share: u8) {
     (at, model) = whole.retimed(line, share)
     retimed = Retiming(script.segments, Position(script, "{line}", at))
     plans = retimed.segments.map(segment => Plan(segment))
-    expect report.write(script, plans, retimed) == model.sheet
+    expect sheet_for(script, plans, retimed) == model.sheet
     expect prompter.write(script.title, plans, :as_written) == model.prompter_copy()
   }
 }
@@ -594,7 +599,7 @@ fn compare_kills_with_model(whole: Model, killed: [Int], place: Int, share: u8) 
   retimed = from.map(_ => Retiming(remaining, Position(script, "{place}", at)))
   plans = (retimed?.segments else remaining).map(segment => Plan(segment))
   prompted = prompter.write(script.title, plans, :as_written)
-  expect report.write(script, plans, retimed) == model.sheet
+  expect sheet_for(script, plans, retimed) == model.sheet
   expect prompted == model.prompter_copy()
   check_clips_and_introductions(whole, killed, place, prompted)
   check_killed_passages(whole, killed, place, prompted)
@@ -763,11 +768,11 @@ test "any lines are either refused or timed, without a panic" (
   source = "@presenter A 9\n@start 0:00:00\n@story S\nA: {noise}\n{middle}\n@finish 0:00:09"
   script = parser.parse(source) catch _ { return }
   plans = script.segments.map(segment => Plan(segment))
-  expect report.write(script, plans).contains("(Finish)")
+  expect sheet_for(script, plans).contains("(Finish)")
   expect prompter.write(none, plans, :in_words).ends_with("== 00:00:09 Finish ==\n")
 
   position = Position(script, "{script.places[pick % script.places.size].line}", "0:00:07")
   retimed = Retiming(script.segments, position)
-  expect report.write(script, retimed.segments.map(segment => Plan(segment)), retimed)
+  expect sheet_for(script, retimed.segments.map(segment => Plan(segment)), retimed)
     .starts_with("00:00:07 to ")
 }

@@ -5,7 +5,7 @@ import ./clock { Length, show_length, show_time }
 import ./plan { Outcome, Plan }
 import ./passage { Optional, Passage, Priority }
 import ./retiming { Retiming }
-import ./script { Extent, Kill, Script }
+import ./script { Extent, Kill }
 
 fn story_row(plan: Plan, first: Size, end: Size, retimed: Retiming?) -> List<Text> {
   heading = plan.segment.passages[first].heading
@@ -111,18 +111,18 @@ fn segment_report(plan: Plan, retimed: Retiming?, changed: [Change]) -> Text {
     + "{change_list(changed)}{describe(plan.outcome)}\n"
 }
 
-// The plans are for the last of the script's segments.
-pub fn write(script: Script, plans: [Plan], retimed: Retiming? = none) -> Text {
-  var sections = ""
+// Takes a list of changes for each plan.
+pub fn write(
+  title: Text?,
+  plans: [Plan],
+  changed: [List<Change>],
+  retimed: Retiming? = none,
+) -> Text {
+  var sheet = if title is some(text) { "{text}\n\n" } else { "" }
   for at, plan in plans {
-    if at > 0 { sections.add("\n") }
-
-    // Only the place or a kill can change a segment's drops.
-    written = script.segments[script.segments.size - plans.size + at]
-    is_changed = (at == 0 and retimed is not none) or not plan.segment.kills.is_empty()
-    changed: List<Change> = if is_changed { changes.list(written, plan) } else { [] }
-    sections.add(segment_report(plan, retimed, changed))
+    if at > 0 { sheet.add("\n") }
+    sheet.add(segment_report(plan, retimed, changed[at]))
   }
 
-  if script.title is some(text) { "{text}\n\n{sections}" } else { sections }
+  sheet
 }

@@ -19,6 +19,7 @@ pub type Segment {
   pub readonly deadline: Int,
   pub readonly ending: Text,
   pub readonly kills: List<Kill>,  // These have been taken out of the passages.
+  is_retimed: Bool = false,        // It begins at a place, and not at its own start.
 }
   claim keeps_clips_with_introductions(@passages)
 
@@ -55,6 +56,8 @@ pub fn Segment.new(
   Segment { start, passages, deadline, ending, kills }
 }
 
+pub fn Segment.is_as_written(self) -> Bool { @kills.is_empty() and not @is_retimed }
+
 // What's left from partway through the passage at `first`, which is reached at `time`.
 fn Segment.cut(self, first: Size, items_over: Size, time: Int) -> Segment {
   require first < @passages.size and items_over <= @passages[first].items.size
@@ -63,7 +66,14 @@ fn Segment.cut(self, first: Size, items_over: Size, time: Int) -> Segment {
 
   var passages: List<Passage> = [@passages[first].rest(items_over)]
   passages.extend(@passages[first + 1..])
-  Segment { start: time, passages, deadline: @deadline, ending: @ending, kills: @kills }
+  Segment {
+    start: time,
+    passages,
+    deadline: @deadline,
+    ending: @ending,
+    kills: @kills,
+    is_retimed: true,
+  }
 }
 
 // Says that `left` has the passages of `whole` without the earlier stories, and without the items
