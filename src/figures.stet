@@ -1,4 +1,4 @@
-// Expands the figures in a presenter's words, and counts the words that result.
+// Finds the figures in a presenter's words, and says how each is read out.
 import unicode
 import ./numerals { Nameable }
 
@@ -79,12 +79,12 @@ fn Number.as_year_or_quantity(self) -> Text {
   @as_quantity()
 }
 
-table Fraction   | symbol: Str | words: Str       | share: Str {
-  half           | "½"         | "a half"         | "half a"
-  third          | "⅓"         | "a third"        | "a third of a"
-  two_thirds     | "⅔"         | "two thirds"     | "two thirds of a"
-  quarter        | "¼"         | "a quarter"      | "a quarter of a"
-  three_quarters | "¾"         | "three quarters" | "three quarters of a"
+pub table Fraction | symbol: Str | words: Str       | share: Str {
+  half             | "½"         | "a half"         | "half a"
+  third            | "⅓"         | "a third"        | "a third of a"
+  two_thirds       | "⅔"         | "two thirds"     | "two thirds of a"
+  quarter          | "¼"         | "a quarter"      | "a quarter of a"
+  three_quarters   | "¾"         | "three quarters" | "three quarters of a"
 }
 
 fn scan_fraction(text: Str) -> (Fraction, Str)? {
@@ -147,7 +147,7 @@ fn read_plural(number: Number) -> Reading? {
   Reading { words: numerals.plural(number.as_year_or_quantity()), rest }
 }
 
-fn strip_dash(text: Str) -> Str? {
+pub fn strip_dash(text: Str) -> Str? {
   text.strip_prefix("-") else text.strip_prefix("–") else text.strip_prefix("−")
 }
 
@@ -251,7 +251,7 @@ fn scan_currency(text: Str) -> (Currency, Str)? {
 
 // If this begins with a sum that runs straight into unknown letters, as £1000s and £5m-1b do,
 // returns the text from those letters on.
-fn after_run_on_sum(text: Str) -> Str? {
+pub fn after_run_on_sum(text: Str) -> Str? {
   (currency, amounts) = try scan_currency(text)
   var rest = (try currency.read_amount(amounts)).rest
   if strip_dash(rest) is some(after)
@@ -406,7 +406,7 @@ fn read_figure(text: Str, context: Context) -> Reading? {
 // Where a figure is in a text, and its words, with any spaces that part them from their neighbours.
 pub data Figure { start: Int, end: Int, words: Text }
 
-fn find_all(text: Str) -> List<Figure> {
+pub fn find_all(text: Str) -> List<Figure> {
   var found = List<Figure>(), rest = text, context = Context.space, follows_letter = false
   loop {
     if read_figure(rest, context) is some(reading) {
@@ -429,26 +429,6 @@ fn find_all(text: Str) -> List<Figure> {
   }
 }
 
-// Leaves out a sum that runs into unknown letters, since its words would be a guess. Any figures
-// that lead straight into it are left out too, so that no range is half in words.
-pub fn find_spellable(text: Str) -> List<Figure> {
-  var spellable = List<Figure>(), written_until = 0
-  for figure in take find_all(text) {
-    written = text[figure.start..]
-    if after_run_on_sum(strip_dash(written) else written) is some(rest) {
-      written_until = text.size - rest.size
-      var start = figure.start
-      while spellable.last()?.end == start and spellable.pop() is some(before) {
-        start = before.start
-      }
-    }
-
-    if figure.start >= written_until { spellable.push(figure) }
-  }
-
-  spellable
-}
-
 // Returns the text with each figure replaced by the words that it's timed as.
 pub fn spell(text: Str) -> Text {
   var spelled = "", done = 0
@@ -459,49 +439,4 @@ pub fn spell(text: Str) -> Text {
   }
 
   spelled + text[done..]
-}
-
-// An apostrophe, an accent or a soft hyphen doesn't end a word.
-fn continues_word(c: Char) -> Bool {
-  c is '\'' | '’' or unicode.category(c) is :nonspacing_mark | :spacing_mark | :format
-}
-
-// Says whether a letter after this text would go on with a word, and not begin one.
-pub fn ends_in_word(text: Str) -> Bool {
-  var rest = unicode.split_suffix_where(text, continues_word).0
-  rest.next_back() is some(last) and unicode.is_letter(last)
-}
-
-fn is_said_as_a_word(c: Char) -> Bool { c is '&' | '@' or unicode.category(c) is :currency_symbol }
-
-// Says whether there's a letter or a figure. Signs alone, such as a row of =, only divide the page.
-pub fn has_words(text: Str) -> Bool {
-  text.chars.any(c => unicode.is_letter(c) or c.is_digit())
-    or Fraction.all.any(fraction => text.contains(fraction.symbol))
-}
-
-// + and = are said too, unless there are more than two between words, which makes a divider.
-fn count_said_signs(row: Size) -> Size {
-  if row <= 2 { row } else { 0 }
-}
-
-// Counts the words that are said. A hyphen separates words, so "25", "twenty-five" and
-// "twenty five" all take the same time.
-pub fn count_words(text: Str) -> Size {
-  claim has_words(text) or result == 0
-
-  if not has_words(text) { return 0 }
-  var count = 0, row = 0, is_in_word = false
-  for c in spell(text).chars {
-    if unicode.is_letter(c) {
-      if not is_in_word { count += count_said_signs(row) + 1 }
-      row = 0
-      is_in_word = true
-    } else if not continues_word(c) {
-      if c is '+' | '=' { row += 1 } else if is_said_as_a_word(c) { count += 1 }
-      is_in_word = false
-    }
-  }
-
-  count + count_said_signs(row)
 }

@@ -1,3 +1,5 @@
+import ./counting
+
 test "quantities" {
   expect spell("Some 1,250 homes.") == "Some one thousand two hundred and fifty homes."
   expect spell("3.14, then 2.") == "three point one four, then two."
@@ -15,7 +17,7 @@ test "a year has four digits and no comma" {
 
 test "codes and very long numbers are read a digit at a time" {
   expect spell("0800") == "zero eight zero zero"
-  expect count_words("9".repeat(40)) == 40
+  expect counting.count_words("9".repeat(40)) == 40
 }
 
 test "ordinals and measures" {
@@ -291,14 +293,6 @@ test "a dash after am or pm is still a hyphen unless it joins two times" {
 expect spell("2½% or ¾") == "two and a half per cent or three quarters"
 expect spell("M25 and A1M") == "M twenty-five and A one M"
 
-test "counts words and not punctuation" {
-  expect count_words("Good evening — it's “Zoë’s” day...") == 5
-  expect count_words(each("25", "twenty-five", "twenty five", "U.S.")) == 2
-  expect count_words("Zoe\u{308}lle") == 1
-  expect count_words(each("M&S", "¥500")) == 3
-  expect count_words(each("", " ... ", "' - '")) == 0
-}
-
 // Pieces that make many kinds of figure when they're put side by side.
 const fragments = [
   "1", "0", "20", "000", ",", ".", "-", "–", " ", "%", "°", "th", "s", "é", "£", "m", ":", "pm",
@@ -315,7 +309,7 @@ test "no digit is left, and spelling again changes nothing" (choices: List<u8>, 
 test "a text has words exactly when it's spelled with a letter" (choices: List<u8>, noise: Text) {
   pieces = choices.map(choice => fragments[Int(choice) % fragments.size])
   for text in pieces + [pieces.join(""), noise] {
-    expect has_words(text) == spell(text).chars.any(unicode.is_letter)
-    expect count_words(text) > 0 or not has_words(text)
+    expect counting.has_words(text) == spell(text).chars.any(unicode.is_letter)
+    expect counting.count_words(text) > 0 or not counting.has_words(text)
   }
 }

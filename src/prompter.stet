@@ -1,9 +1,9 @@
 // The presenters' copy. It keeps hints and directions, which they need to see but don't read out.
 import ./clock { Length, show_length, show_time }
-import ./figures
 import ./passage { Passage }
 import ./plan { Plan }
 import ./speech { Speech }
+import ./spelling { spelled }
 import ./story { Item, Paragraph }
 import ./wording { Wording, written }
 
@@ -95,44 +95,6 @@ fn segment_blocks(plan: Plan) -> List<Block> {
 
   blocks.push(:fixed_time(plan.segment.deadline, plan.segment.ending))
   blocks
-}
-
-// The figures are found in the text that's timed, which differs from the words as they're written
-// only in its spaces. An aside that's inside a figure comes out after it.
-fn with_figures_spelled(wording: Wording) -> Text {
-  found = figures.find_spellable(wording.spoken)
-  var text = "", at = 0, next = 0, figure_end = 0
-  for piece in wording.pieces {
-    :words(words) = piece else {
-      if at < figure_end and not text.ends_with(" ") { text.push(' ') }
-      text.add(piece.text())
-      continue
-    }
-
-    for c in words.chars {
-      if c != ' ' { at = wording.spoken.bytes.skip(at, " ") }
-      if c != ' ' and found.get(next) is some(figure) and figure.start == at {
-        text.add(figure.words)
-        figure_end = figure.end
-        next += 1
-      }
-
-      if at >= figure_end { text.push_char(c) }
-      if c != ' ' { at += c.utf8_size() }
-    }
-  }
-
-  text
-}
-
-// An apostrophe can join a figure's words to a neighbour that an aside then parts them from, as in
-// "players'[GFX]£5m". Such a paragraph stays as it's written, which is how it was timed.
-fn spelled(speech: Speech) -> Speech {
-  claim result.presenter == speech.presenter and result.length == speech.length
-
-  wording = Wording(with_figures_spelled(speech.wording)) catch _ { panic("the brackets are kept") }
-  shown = Speech(speech.presenter, wording)
-  if shown.length == speech.length { shown } else { speech }
 }
 
 // Every paragraph names its reader, since the one that first did may have been dropped.

@@ -1,6 +1,6 @@
 // A paragraph of a presenter's words, and how long it takes to read.
 import ./clock { Length }
-import ./figures
+import ./counting
 import ./wording { Wording, closed_up, first_aside_comes_out, has_no_brackets, is_aside }
 
 pub type Pace = Int where it >= 1  // words a minute
@@ -23,12 +23,12 @@ fn reading_time(words: Size, pace: Pace) -> Length {
 
 pub fn Speech.new(take presenter: Presenter, take wording: Wording) -> Speech {
   claim result.presenter == presenter and result.wording == wording
-  claim result.length == reading_time(figures.count_words(wording.spoken), presenter.pace)
-  claim result.has_words == figures.has_words(wording.spoken)
+  claim result.length == reading_time(counting.count_words(wording.spoken), presenter.pace)
+  claim result.has_words == counting.has_words(wording.spoken)
   claim result.has_words or result.length == 0
 
-  length = reading_time(figures.count_words(wording.spoken), presenter.pace)
-  has_words = figures.has_words(wording.spoken)
+  length = reading_time(counting.count_words(wording.spoken), presenter.pace)
+  has_words = counting.has_words(wording.spoken)
   Speech { presenter, wording, length, has_words }
 }
 

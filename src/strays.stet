@@ -1,6 +1,6 @@
 // Refuses a name or a note that has strayed into a presenter's words, where it would be read out.
 import unicode
-import ./figures
+import ./counting
 
 pub data Stray { line: Int, message: Text }
 
@@ -30,7 +30,7 @@ pub fn Checker.end_paragraph(edit self) { @said.clear() }
 
 fn Checker.name_at_end_of(self, text: Str) -> Text? {
   @names
-    .filter(name => text.strip_suffix(name) is some(before) and not figures.ends_in_word(before))
+    .filter(name => text.strip_suffix(name) is some(before) and not counting.ends_in_word(before))
     .max_by(name => name.size)
 }
 

@@ -1,10 +1,11 @@
 import unicode
-import ./speech { Presenter, Speech }
-import ./wording { Piece, Wording }
+import ./counting
+import ./speech { Presenter }
+import ./wording { Piece }
 
 fn spelled_copy(paragraph: Str) -> Text {
   speech = Speech(Presenter { name: "A", pace: 60 }, Wording(paragraph))
-  paragraph_text(:speech(speech), :in_words).trim_prefix("A: ")
+  spelled(speech).wording.pieces.map(piece => piece.text()).join("")
 }
 
 test "a hint or a direction doesn't change how a figure is spelled" {
@@ -38,7 +39,7 @@ test "a sum is spelled if anything parts it from the letters after it" {
   expect spelled_copy("5b and A1M") == "five b and A one M"
 }
 
-fn words_in(paragraph: Str) -> Int { figures.count_words(Wording(paragraph).spoken) }
+fn words_in(paragraph: Str) -> Int { counting.count_words(Wording(paragraph).spoken) }
 
 test "an apostrophe between a figure and a word doesn't make the spelled copy longer" {
   paragraph = each("the players'[GFX]£5m deal", "£3 [GFX] million'worth", "1\{one}1'sé")
