@@ -1,6 +1,7 @@
 // Counts the words that a presenter says, with each figure as it's read out.
 import unicode
 import ./figures
+import ./figures/scanning { Fraction }
 
 // An apostrophe, an accent or a soft hyphen doesn't end a word.
 fn continues_word(c: Char) -> Bool {
@@ -18,7 +19,7 @@ fn is_said_as_a_word(c: Char) -> Bool { c is '&' | '@' or unicode.category(c) is
 // Says whether there's a letter or a figure. Signs alone, such as a row of =, only divide the page.
 pub fn has_words(text: Str) -> Bool {
   text.chars.any(c => unicode.is_letter(c) or c.is_digit())
-    or figures.Fraction.all.any(fraction => text.contains(fraction.symbol))
+    or Fraction.all.any(fraction => text.contains(fraction.symbol))
 }
 
 // + and = are said too, unless there are more than two between words, which makes a divider.
