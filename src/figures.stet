@@ -1,108 +1,12 @@
 // Finds the figures in a presenter's words, and says how each is read out.
 import unicode
-import ./figures/magnitudes
 import ./figures/measures
+import ./figures/money
 import ./figures/numbers
 import ./figures/numerals
 import ./figures/scanning {
-  Context, Number, Reading, count_digits, scan_fraction, scan_number, skip_spaces,
-  starts_with_letter, strip_dash, strip_word,
-}
-
-table Currency | symbol: Str | small_unit: Str | small_units: Str {
-  pound        | "£"         | "penny"         | "pence"
-  dollar       | "$"         | "cent"          | "cents"
-  euro         | "€"         | "cent"          | "cents"
-}
-
-fn Currency.name_for(self, amount: Str) -> Text {
-  if amount == "one" { "one {@name}" } else { "{amount} {@name}s" }
-}
-
-// Reads 4.50 as "four pounds fifty", and 0.50 as "fifty pence".
-fn Currency.price(self, number: Number) -> Text? {
-  if number.decimals.size != 2 { return none }
-  whole = try number.whole_value()
-  change = try number.decimals.parse_digits(10)
-  if change == 0 { return @name_for(numerals.cardinal(whole)) }
-  if whole > 0 {
-    return "{@name_for(numerals.cardinal(whole))} {numerals.cardinal(change)}"
-  }
-
-  "{numerals.cardinal(change)} {if change == 1 { @small_unit } else { @small_units }}"
-}
-
-// One end of a sum. Its words don't have the currency, and its price, if it's said as one, does.
-type Amount { words: Text, rest: Str, price: Text? = none, has_magnitude: Bool = false }
-
-fn with_magnitude(words: Str, text: Str) -> Amount? {
-  from text
-
-  magnitude = try magnitudes.read(text)
-  Amount { words: "{words} {magnitude.words}", rest: magnitude.rest, has_magnitude: true }
-}
-
-fn Currency.read_amount(self, text: Str, with_fraction: Bool = true) -> Amount? {
-  from text
-
-  if with_fraction and scan_fraction(text) is some((fraction, rest)) {
-    return with_magnitude(fraction.share, rest)
-      else Amount { words: fraction.words, rest, price: "{fraction.share} {@name}" }
-  }
-
-  // The fractions in "£4.99 ½ price" and "£5 ½% off" aren't the sum's.
-  number = try scan_number(text)
-  if with_fraction
-      and number.decimals.is_empty()
-      and scan_fraction(number.before_fraction()) is some((fraction, rest))
-      and not measures.starts_with_unit_sign(rest) {
-    words = "{number.as_quantity()} and {fraction.words}"
-    return with_magnitude(words, rest) else Amount { words, rest }
-  }
-
-  words = number.as_quantity()
-  with_magnitude(words, number.rest) else Amount { words, rest: number.rest, price: @price(number) }
-}
-
-fn scan_currency(text: Str) -> (Currency, Str)? {
-  currency = try Currency.all.first_where(currency => text.starts_with(currency.symbol))
-  (currency, text[currency.symbol.size..])
-}
-
-// If this begins with a sum that runs straight into unknown letters, as £1000s and £5m-1b do,
-// returns the text from those letters on.
-pub fn after_run_on_sum(text: Str) -> Str? {
-  (currency, amounts) = try scan_currency(text)
-  var rest = (try currency.read_amount(amounts)).rest
-  if strip_dash(rest) is some(after)
-      and currency.read_amount(after.trim_prefix(currency.symbol)) is some(high) {
-    rest = high.rest
-  }
-
-  if starts_with_letter(rest) { rest } else { none }
-}
-
-// The currency is written first but said last, so £5-£10m is "five to ten million pounds".
-fn read_money(text: Str) -> Reading? {
-  (currency, amounts) = try scan_currency(text)
-
-  // A sum that runs on is only timed, with its sign as a word and any fraction as another figure.
-  runs_on = after_run_on_sum(text) is not none
-  low = currency.read_amount(amounts, with_fraction: not runs_on)
-    else return if runs_on { Reading { words: currency.name, rest: amounts } } else { none }
-
-  // Without a magnitude at their end, the two amounts of £5-£10 or £1m-2 are read one by one.
-  if strip_dash(low.rest) is some(after)
-      and currency.read_amount(after.trim_prefix(currency.symbol), not runs_on) is some(high)
-      and (high.has_magnitude or not (low.has_magnitude or after.starts_with(currency.symbol))) {
-    if low.price is some(lowest) and high.price is some(highest) {
-      return Reading { words: "{lowest} to {highest}", rest: high.rest }
-    }
-
-    return Reading { words: currency.name_for("{low.words} to {high.words}"), rest: high.rest }
-  }
-
-  Reading { words: low.price else currency.name_for(low.words), rest: low.rest }
+  Context, Reading, count_digits, scan_number, skip_spaces, starts_with_letter, strip_dash,
+  strip_word,
 }
 
 fn strip_am_or_pm(text: Str) -> Str? {
@@ -182,7 +86,7 @@ fn read_start_of_time_range(text: Str) -> Reading? {
 }
 
 fn read_unsigned(text: Str, context: Context) -> Reading? {
-  read_money(text)
+  money.read(text)
     else read_start_of_time_range(text)
     else read_clock_time(text, follows_am_or_pm: context is :am_or_pm)
     else numbers.read(text)

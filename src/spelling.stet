@@ -1,5 +1,6 @@
 // Puts a paragraph's figures into words for the prompter, where that can be done safely.
 import ./figures { Figure }
+import ./figures/money
 import ./figures/scanning { strip_dash }
 import ./speech { Speech }
 import ./wording { Wording }
@@ -10,8 +11,9 @@ fn find_spellable(text: Str) -> List<Figure> {
   var spellable = List<Figure>(), written_until = 0
   for figure in take figures.find_all(text) {
     written = text[figure.start..]
-    if figures.after_run_on_sum(strip_dash(written) else written) is some(rest) {
-      written_until = text.size - rest.size
+    unsigned = strip_dash(written) else written
+    if money.run_on_size(unsigned) is some(size) {
+      written_until = text.size - unsigned.size + size
       var start = figure.start
       while spellable.last()?.end == start and spellable.pop() is some(before) {
         start = before.start
