@@ -1,5 +1,4 @@
-// Reads a figure that isn't money or a time: a quantity, a year, an ordinal, a decade or a
-// fraction.
+// Reads a quantity, a year, an ordinal, a decade or a fraction.
 import ./magnitudes
 import ./measures
 import ./numerals
@@ -55,6 +54,10 @@ fn read_with_ending(number: Number) -> Reading? {
     else read_ordinal(number)
     else read_plural(number)
     else read_mixed_number(number)
+}
+
+pub fn has_ending(text: Str) -> Bool {
+  scan_number(text) is some(number) and read_with_ending(number) is not none
 }
 
 pub fn read(text: Str) -> Reading? {

@@ -3,16 +3,16 @@ import unicode
 import ./numerals { Nameable }
 
 // What comes before a figure, which decides what a dash in front of it means.
-pub type Context = space | figure | am_or_pm | other
+pub type Context = space | figure | start_of_time_range | other
 
 // How a figure is said, the text that follows it, and the context that it gives that text.
 pub data Reading { words: Text, rest: Str, context: Context = :figure }
 
-// Puts the words for an amount in front of those for what follows it.
-pub fn Reading.after(take self, amount: Str) -> Reading {
+// Puts other words in front, such as the amount that a unit follows.
+pub fn Reading.after(take self, earlier: Str) -> Reading {
   from self
 
-  Reading { words: "{amount} {@words}", rest: @rest }
+  Reading { words: "{earlier} {@words}", rest: @rest, context: @context }
 }
 
 // A number as it's written. `whole` may have commas in it, and `decimals` may be empty.
