@@ -1,4 +1,7 @@
 // Takes killed clips out of a script, with the introductions and the passages that only they need.
+//
+// A row is the clips that share an introduction. A row or an optional passage is killed when all of
+// its clips are, and then it goes. A passage is held when a kill makes it stay.
 part proofs/kills
 
 import ./draft { Draft, Entry, entries_of, introduces, is_clip, is_in_another_passage, is_spoken }
@@ -37,10 +40,14 @@ spec fn is_passage_killed(entries: [Entry], marking: Marking, lines: Set<Int>) -
     }
 }
 
-fn killed_passages(entries: [Entry], lines: Set<Int>) -> Set<Optional> {
-  claim every optional: Optional {
-    result.has(optional) == is_passage_killed(entries, :optional(optional), lines)
+spec fn are_killed_passages(passages: Set<Optional>, entries: [Entry], lines: Set<Int>) -> Bool {
+  every optional: Optional {
+    passages.has(optional) == is_passage_killed(entries, :optional(optional), lines)
   }
+}
+
+fn killed_passages(entries: [Entry], lines: Set<Int>) -> Set<Optional> {
+  claim are_killed_passages(result, entries, lines)
 
   var with_kill = Set<Optional>(), with_clip_left = Set<Optional>()
   for at, entry in entries {
@@ -95,8 +102,13 @@ fn end_of_killed_row(entries: [Entry], words: Size, lines: Set<Int>) -> Int? {
 }
 
 // Says of each of a story's entries whether it goes. What's above the place can't.
-fn losses(entries: [Entry], lines: Set<Int>, items_over: Size) -> List<Bool> {
-  proved require clips_share_markings(entries)
+fn losses(
+  entries: [Entry],
+  lines: Set<Int>,
+  passages: Set<Optional>,
+  items_over: Size,
+) -> List<Bool> {
+  proved require clips_share_markings(entries) and are_killed_passages(passages, entries, lines)
   claim result.size == entries.size
   claim every at in 0..entries.size {
     result[at]
@@ -131,7 +143,6 @@ fn losses(entries: [Entry], lines: Set<Int>, items_over: Size) -> List<Bool> {
     if is_passage_killed(entries, entries[at].marking, lines) { result[at] }
   }
 
-  passages = killed_passages(entries, lines)
   var goes = List.filled_by(entries.size, at => {
     is_killed(entries[at], lines) or (at >= items_over and is_in(entries[at], passages))
   })
@@ -153,51 +164,79 @@ fn losses(entries: [Entry], lines: Set<Int>, items_over: Size) -> List<Bool> {
   goes
 }
 
-// What follows a passage's last clip is counted toward that one, and whatever else goes toward the
-// next.
-fn list_kills(story: Str, entries: [Entry], goes: [Bool], lines: Set<Int>) -> List<Kill> {
-  passages = killed_passages(entries, lines)
-  var kills = List<Kill>(), saving = 0, extent = Extent.clip
+// Finds where a clip's passage ends, if it's the last clip there.
+fn end_of_passage_after(entries: [Entry], clip: Size) -> Int? {
+  for at in clip + 1..entries.size {
+    if entries[at].marking != entries[clip].marking { return at }
+    if is_clip(entries[at]) { return none }
+  }
+
+  entries.size
+}
+
+// Each kill saves what goes above its clip, back to the previous kill. The last clip of a killed
+// passage also saves the rest of that passage.
+fn list_kills(story: Str, entries: [Entry], goes: [Bool], passages: Set<Optional>) -> List<Kill> {
+  var kills = List<Kill>(), start = 0
   for at, entry in entries {
+    :clip(clip) = entry.item else continue
     if not goes[at] { continue }
-    saving += entry.item.length()
-    if is_spoken(entry) { extent = :introduction }
-    if entry.item is :clip(clip) {
-      kills.push(Kill { story, clip, saving, extent })
-      (saving, extent) = (0, :clip)
+    passage_end: Int? = if is_in(entry, passages) {
+      end_of_passage_after(entries, at)
+    } else {
+      none
     }
 
-    if is_in(entry, passages) and entries.get(at + 1)?.marking != entry.marking {
-      edit last = kills[kills.size - 1]
-      last.saving += saving
-      last.extent = :passage
-      (saving, extent) = (0, :clip)
+    end = passage_end else at + 1
+    var saving = 0, has_introduction = false
+    for saved in start..end {
+      if not goes[saved] { continue }
+      saving += entries[saved].item.length()
+      if is_spoken(entries[saved]) { has_introduction = true }
     }
+
+    kills.push(Kill {
+      story,
+      clip,
+      saving,
+      extent: extent_of(passage_end is not none, has_introduction),
+    })
+
+    start = end
   }
 
   kills
 }
 
-// Takes what remains after an unmarked introduction. The first clip's passage can't take that in if
-// another passage is in the way, or a later clip is outside it.
-fn blocked_passage(row: [Entry]) -> Optional? {
+table extent_of(ends_passage: Bool, has_introduction: Bool) -> Extent {
+  true  | _     => :passage
+  false | true  => :introduction
+  false | false => :clip
+}
+
+// Takes what follows an unmarked introduction, without its killed clips. The first clip's passage
+// can't take the introduction in if another passage is in the way, or a later clip is outside it.
+fn passage_to_hold(row: [Entry]) -> Optional? {
   first = try row.find_where(is_clip)
   marking = row[first].marking
   :optional(optional) = marking else return none
-  is_blocked = row[..first].any(entry => is_in_another_passage(entry, marking))
+  must_hold = row[..first].any(entry => is_in_another_passage(entry, marking))
     or row[first..].any(entry => is_clip(entry) and entry.marking != marking)
-  if is_blocked { optional } else { none }
+  if must_hold { optional } else { none }
 }
 
 // Finds the passages that now have to stay, or an introduction could be parted from its clips.
 fn held_passages(entries: [Entry], lines: Set<Int>) -> Set<Optional> {
   var held = Set<Optional>()
   for words, entry in entries {
-    if not is_spoken(entry) or entry.marking is :optional(_) { continue }
+    if not is_spoken(entry) or entry.marking is not :unmarked { continue }
     after = entries[words + 1..]
     end = after.find_where(is_spoken) else after.size
+
+    // The rule is to hold a passage if deleting just the killed clips would get the script refused.
+    // So the rest of a killed passage is still in the way here, though it's about to go.
     row = after[..end].filter(later => not is_killed(later, lines))
-    if blocked_passage(row) is some(optional) { held.add(optional) }
+    if passage_to_hold(row) is some(optional) { held.add(optional) }
   }
 
   held
@@ -266,8 +305,9 @@ fn kill_in_segment(segment: Segment, lines: Set<Int>, place: Place?) -> Segment 
     }
 
     proof entries_share_markings(passages, passages.size)
-    goes = losses(entries, lines, items_over)
-    kills.append(list_kills(heading.title, entries, goes, lines))
+    killed = killed_passages(entries, lines)
+    goes = losses(entries, lines, killed, items_over)
+    kills.append(list_kills(heading.title, entries, goes, killed))
     stories.push(remainder(heading, entries, goes, held_passages(entries, lines)))
   }
 

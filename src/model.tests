@@ -163,14 +163,14 @@ fn model_verdict(spare: Int) -> Text {
 // Neighbouring stories share a title, and still have to be told apart.
 fn story_title(at: Int) -> Text { "Story {at / 2}" }
 
-// A story, with the line of its @story, its lines in the list of kills, and the marks that those
-// kills have taken off.
+// A story, with the line of its @story, its lines in the list of kills, and the marks of the
+// passages that those kills hold.
 type PlacedStory {
   title: Text,
   line: Int,
   parts: List<Placed>,
   kills: Text = "",
-  ignored: List<Mark> = [],
+  held: List<Mark> = [],
 }
 
 // What's on air between two times. It has a place if it's on a retimed sheet.
@@ -398,7 +398,7 @@ fn killer(parts: [Placed], at: Int, lines: [Int]) -> Int? {
 }
 
 // The mark of a row's first remaining clip, if the row would be refused without its killed clips.
-fn mark_to_ignore(parts: [Placed], words: Int, lines: [Int]) -> Mark? {
+fn mark_to_hold(parts: [Placed], words: Int, lines: [Int]) -> Mark? {
   row = introduced_by(parts, words).filter(line => not lines.has(line))
   last = try row.last()
   var story = List<Placed>()
@@ -416,15 +416,15 @@ fn mark_to_ignore(parts: [Placed], words: Int, lines: [Int]) -> Mark? {
 }
 
 fn PlacedStory.after_kills(self, lines: [Int], place: Int) -> PlacedStory {
-  ignored = range_of(@parts.size).filter_map(words => mark_to_ignore(@parts, words, lines))
-  var story = PlacedStory { ..self, parts: [], ignored }, saved = Map<Int, Int>()
+  held = range_of(@parts.size).filter_map(words => mark_to_hold(@parts, words, lines))
+  var story = PlacedStory { ..self, parts: [], held }, saved = Map<Int, Int>()
   for at, placed in @parts {
     if placed.line >= place and killer(@parts, at, lines) is some(line) {
       saved.get_or_insert(line, 0) += placed.part.length(ticks_a_second)
       continue
     }
 
-    mark: Mark? = if ignored.any(other => placed.mark == other) { none } else { placed.mark }
+    mark: Mark? = if held.any(other => placed.mark == other) { none } else { placed.mark }
     if placed.part is :clip(_) { expect introduce(edit story.parts, mark) }
     story.parts.push(Placed { ..placed, mark })
   }
@@ -464,7 +464,7 @@ fn model_changes(whole: Section, remaining: Section, left: Section, place: Int) 
     .filter(placed => placed.line >= place)
     .filter_map(placed => placed.mark)
   marks.dedup()
-  marks.append(remaining.stories.flat_map(story => story.ignored))
+  marks.append(remaining.stories.flat_map(story => story.held))
   marks.sort_by(mark => mark.line)
   (before, now) = (whole.drops(), left.drops())
   marks

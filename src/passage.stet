@@ -33,7 +33,7 @@ pub fn Passage.length(self) -> Length {
 }
 
 // Says whether kills have left nothing of its story, since only then is a passage empty.
-pub fn Passage.is_killed(self) -> Bool { @heading.has_kill and @items.is_empty() }
+pub fn Passage.is_story_emptied(self) -> Bool { @heading.has_kill and @items.is_empty() }
 
 pub fn Passage.has_introduced_clip(self) -> Bool {
   claim result

@@ -53,7 +53,7 @@ fn kept_passages(plan: Plan) -> List<Passage> {
 
   var kept = List<Passage>()
   for at, passage in plan.segment.passages {
-    if not plan.slots[at].is_dropped and not passage.is_killed() { kept.push(passage) }
+    if not plan.slots[at].is_dropped and not passage.is_story_emptied() { kept.push(passage) }
   }
 
   kept

@@ -11,7 +11,7 @@ fn story_row(plan: Plan, first: Size, end: Size, retimed: Retiming?) -> List<Tex
   heading = plan.segment.passages[first].heading
   is_rest = retimed is some(left) and heading.line < left.place.line
   slots = plan.slots[first..end]
-  kept = if plan.segment.passages[first].is_killed() {
+  kept = if plan.segment.passages[first].is_story_emptied() {
     "killed"
   } else if slots.all(slot => slot.is_dropped) {
     "dropped"
