@@ -8,7 +8,8 @@ import ./script { Place, Script, Segment }
 import ./speech { Presenter, Speech }
 import ./story { Clip, Item, Paragraph, Pictures }
 import ./strays
-import ./wording { BracketError, Wording, ends_in_aside, is_only_asides, split_continued_aside }
+import ./wording { BracketError, Wording, ends_in_aside }
+import ./wrapping { Joiner, Line }
 
 pub data Mistake { line: Int, message: Text }
 
@@ -31,10 +32,7 @@ type Parser {
   pictures: Open<Pictures>? = none,
   paragraph: Open<Text>? = none,
   name_line: Int? = none,  // A paragraph begins at its reader's name, which may be above its text.
-
-  // Lines run on until their hints and directions are closed. Each of these has all of an aside
-  // that it opens, so its words are from just the one line.
-  copy_lines: List<Open<Text>> = [],
+  joiner: Joiner = Joiner(),
 }
 
 fn Parser.mistake(self, message: Str) -> Mistake { Mistake { line: @line, message } }
@@ -104,42 +102,9 @@ fn Parser.find_presenter(self, name: Str, line: Int) -> Presenter? {
   none
 }
 
-fn joined(lines: [Open<Text>]) -> Text { lines.map(line => line.value).join("") }
-
-// The name's colon may be on a later line, with only asides between them.
-fn Parser.starts_with_name(self, lines: [Open<Text>]) -> Bool {
-  if is_only_asides(lines[0].value) { return false }
-  var text = copy lines[0].value
-  if lines[1..].first_where(line => not is_only_asides(line.value)) is some(next)
-      and markers.split_label(next.value)?.name == "" {
-    text.add(next.value)
-  }
-
-  label = markers.split_label(text) else return false
-  @find_presenter(label.name, lines[0].line) is not none
-}
-
-fn Parser.check_for_strays(edit self, lines: [Open<Text>], names_reader: Bool) {
-  var is_in_name = names_reader
-  for Open { line, value: text } in lines {
-    wording = Wording(text) catch _ { return }  // The paragraph is refused when it ends.
-    {
-      if not is_in_name {
-        @strays.add_line(wording.spoken, line)
-      } else if wording.spoken.has(':') {
-        @strays.add_line_with_reader(wording.spoken, line)
-        is_in_name = false
-      }
-    } catch e {
-      @end_paragraph()  // A mistake in its earlier lines comes first.
-      fail Mistake { line: e.line, message: e.message }
-    }
-  }
-}
-
 // Adds lines that asides join into one, and that have one reader.
-fn Parser.add_joined_lines(edit self, lines: [Open<Text>]) {
-  (line, text) = (lines[0].line, joined(lines))
+fn Parser.add_joined_lines(edit self, lines: [Line]) {
+  (line, text) = (lines[0].number, wrapping.joined(lines))
   if ends_in_aside(text, starts_in_aside: false) {
     fail Mistake { line, message: BracketError.unclosed.message }
   }
@@ -150,46 +115,37 @@ fn Parser.add_joined_lines(edit self, lines: [Open<Text>]) {
     edit story = @story else fail Mistake { line, message: "this needs a @story above it" }
     story.speaker = presenter
     @name_line = line
-    @check_for_strays(lines, names_reader: true)
+    @strays.add_lines_with_reader(lines)
     add_text(edit @paragraph, label.rest, line)
   } else {
-    @check_for_strays(lines, names_reader: false)
+    @strays.add_lines(lines)
     add_text(edit @paragraph, text, line)
   }
 }
 
-fn Parser.end_copy_lines(edit self) {
-  lines = replace(edit @copy_lines, [])
-  var first = 0
-  for at in 1..lines.size {
-    // In "…the words [and their" and "direction] BEN: …", the name starts a line of its own.
-    if @starts_with_name(lines[at..]) and not is_only_asides(joined(lines[first..at])) {
-      @add_joined_lines(lines[first..at])
-      first = at
+fn Parser.empty_joiner(edit self) {
+  lines = @joiner.take_lines()
+  var rest = lines[..]
+  while not rest.is_empty() {
+    count =
+      wrapping.count_with_one_reader(rest, (name, line) => @find_presenter(name, line) is not none)
+    @add_joined_lines(rest[..count]) catch strays.Stray(stray) {
+      @end_paragraph()  // A mistake in its earlier lines comes first.
+      fail Mistake { line: stray.line, message: stray.message }
     }
-  }
 
-  if not lines.is_empty() { @add_joined_lines(lines[first..]) }
+    rest = rest[count..]
+  }
 }
 
-fn Parser.add_copy(edit self, line: Str) {
-  is_unfinished = ends_in_aside(line, starts_in_aside: not @copy_lines.is_empty())
-  (continued, rest) = split_continued_aside(line)
-  if @copy_lines.is_empty() {
-    @copy_lines.push(Open { line: @line, value: copy line })
-  } else if continued.is_empty() {
-    @copy_lines[@copy_lines.size - 1].value.add(" {line}")
-  } else {
-    @copy_lines[@copy_lines.size - 1].value.add(" {continued}")
-    @copy_lines.push(Open { line: @line, value: copy rest })
-  }
-
-  if not is_unfinished { @end_copy_lines() }
+fn Parser.add_words(edit self, line: Str) {
+  is_closed = @joiner.add(line, @line)
+  if is_closed { @empty_joiner() }
 }
 
 // A blank line or a marker ends the paragraph, even inside an aside.
-fn Parser.end_copy(edit self) {
-  @end_copy_lines()
+fn Parser.end_words(edit self) {
+  @empty_joiner()
   @end_paragraph()
 }
 
@@ -284,11 +240,11 @@ fn Parser.add_line(edit self, bytes: [u8]) {
   }
 
   if line.starts_with("//") { return }
-  if line.is_empty() { return @end_copy() }
+  if line.is_empty() { return @end_words() }
   if @stage is :finished { fail @mistake("nothing can follow the @finish") }
-  if not line.starts_with("@") { return @add_copy(line) }
+  if not line.starts_with("@") { return @add_words(line) }
 
-  @end_copy()
+  @end_words()
   @add_marker(markers.parse(line) catch e { fail @mistake(e.message) })
 }
 

@@ -49,7 +49,7 @@ table Filling | text: Str {
 type Aside { is_hint: Bool, lines: List<Filling> }
 
 // Each of its asides goes before the name, before the colon or among the words.
-type CopyLine { is_named: Bool, first: Aside?, second: Aside?, third: Aside? }
+type WordsLine { is_named: Bool, first: Aside?, second: Aside?, third: Aside? }
 
 fn aside_text(aside: Aside?, gap: Str) -> Text {
   found = aside else return ""
@@ -57,7 +57,7 @@ fn aside_text(aside: Aside?, gap: Str) -> Text {
   if found.is_hint { "\{{inside}}" } else { "[{inside}]" }
 }
 
-fn copy_text(lines: [CopyLine], gap: Str) -> Text {
+fn words_text(lines: [WordsLine], gap: Str) -> Text {
   "ANNA: a\n"
     + lines
       .map(
@@ -71,8 +71,8 @@ fn copy_text(lines: [CopyLine], gap: Str) -> Text {
       .join("")
 }
 
-test "wrapping a hint or a direction changes nothing, whatever is in it" (lines: List<CopyLine>) {
-  expect passages_of(copy_text(lines, "\n")) == passages_of(copy_text(lines, " "))
+test "wrapping a hint or a direction changes nothing, whatever is in it" (lines: List<WordsLine>) {
+  expect passages_of(words_text(lines, "\n")) == passages_of(words_text(lines, " "))
 }
 
 // The aside that leads in opens after the words above, and closes on the name's line.

@@ -1,6 +1,8 @@
 // Refuses a name or a note that has strayed into a presenter's words, where it would be read out.
 import unicode
 import ./counting
+import ./wording { Wording }
+import ./wrapping { Line }
 
 pub data Stray { line: Int, message: Text }
 
@@ -17,7 +19,7 @@ fn as_seen(text: Str) -> Text {
   unicode.words(unicode.nfc(seen)).join(" ")
 }
 
-// Takes a paragraph's words a line at a time, without their asides or their reader's name.
+// Looks at a paragraph's words a line at a time, without their asides or their reader's name.
 pub type Checker {
   names: List<Text>,
   said: Text = "",  // A name or its colon may go on from one line to the next.
@@ -58,7 +60,7 @@ fn check_no_note_in(words: Str, line: Int) {
   }
 }
 
-pub fn Checker.add_line(edit self, spoken: Str, line: Int) {
+fn Checker.add_line(edit self, spoken: Str, line: Int) {
   words = as_seen(spoken)
   check_no_note_in(words, line)
   if @names.has(words) {
@@ -69,8 +71,27 @@ pub fn Checker.add_line(edit self, spoken: Str, line: Int) {
 }
 
 // The line's first colon is the one after its reader's name.
-pub fn Checker.add_line_with_reader(edit self, spoken: Str, line: Int) {
+fn Checker.add_line_with_reader(edit self, spoken: Str, line: Int) {
   words = as_seen(spoken)
   check_no_note_in(words, line)
   @add(words.cut(':').1 else panic("a reader's name has a colon"), line)
+}
+
+// It stops at a stray bracket, since the paragraph is refused for that when it ends.
+pub fn Checker.add_lines(edit self, lines: [Line]) {
+  for line in lines {
+    wording = Wording(line.text) catch _ { return }
+    @add_line(wording.spoken, line.number)
+  }
+}
+
+// The lines begin with their reader's name, which runs as far as the first colon.
+pub fn Checker.add_lines_with_reader(edit self, lines: [Line]) {
+  for at, line in lines {
+    wording = Wording(line.text) catch _ { return }
+    if wording.spoken.has(':') {
+      @add_line_with_reader(wording.spoken, line.number)
+      return @add_lines(lines[at + 1..])
+    }
+  }
 }
