@@ -37,12 +37,16 @@ type Parser {
 
 fn Parser.mistake(self, message: Str) -> Mistake { Mistake { line: @line, message } }
 
+fn current_story(story: OpenStory?, line: Int) -> edit OpenStory fails Mistake {
+  story else fail Mistake { line, message: "this needs a @story above it" }
+}
+
 fn next_place(draft: Draft, line: Int) -> Place {
   Place { line, story_line: draft.heading.line, items_above: draft.entries.size }
 }
 
 fn Parser.add_item(edit self, take item: Item, line: Int) {
-  edit story = @story else fail Mistake { line, message: "this needs a @story above it" }
+  edit story = current_story(edit @story, line)
   @script.places.push(next_place(story.draft, line))
   marking: Marking = if @optional is some(optional) { :optional(optional) } else { :unmarked }
   story.draft.add(item, marking) catch _ {
@@ -57,7 +61,7 @@ fn Parser.read_paragraph(self, text: Str, line: Int) -> Paragraph {
   wording = Wording(text) catch e { fail Mistake { line, message: e.message } }
   markers.check_none_in(wording.spoken) catch e { fail Mistake { line, message: e.message } }
   if unicode.trim(wording.spoken).is_empty() { return :directions(text) }
-  story = @story else fail Mistake { line, message: "this needs a @story above it" }
+  story = current_story(@story, line)
   speaker = story.speaker
     else fail Mistake { line, message: "a story's first words need a presenter, as in ANNA: Hello" }
   :speech(Speech(speaker, wording))
@@ -112,7 +116,7 @@ fn Parser.add_joined_lines(edit self, lines: [Line]) {
   if markers.split_label(text) is some(label)
       and @find_presenter(label.name, line) is some(presenter) {
     @end_paragraph()
-    edit story = @story else fail Mistake { line, message: "this needs a @story above it" }
+    edit story = current_story(edit @story, line)
     story.speaker = presenter
     @name_line = line
     @strays.add_lines_with_reader(lines)
@@ -213,7 +217,7 @@ fn Parser.add_marker(edit self, take marker: Marker) {
     :clip(length, title) => @add_item(:clip(Clip { title, length, line: @line }), @line)
     :pictures(pictures) => @pictures = Open { line: @line, value: pictures }
     :optional(priority, label) => {
-      story = @story else fail @mistake("this needs a @story above it")
+      story = current_story(@story, @line)
       @script.places.push(next_place(story.draft, @line))
       @optional = Optional { priority, label, line: @line }
     }

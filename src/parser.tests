@@ -378,6 +378,9 @@ test "a mistake in a story names its line" {
     ("@start 0:00:00", "5: there's already a @start"),
     ("@programme A\n@programme B", "6: there's already a @programme"),
     ("@break 0:01:00 0:00\n@clip 0:05", "6: this needs a @story above it"),
+    ("@break 0:01:00 0:00\n@optional 1", "6: this needs a @story above it"),
+    ("@break 0:01:00 0:00\nANNA: a", "6: this needs a @story above it"),
+    ("@break 0:01:00 0:00\na", "6: this needs a @story above it"),
     ("@break 0:09:00 1:01", "6: this time isn't in the twelve hours from 00:10:01"),
     ("@finish 0:09:00", "6: nothing can follow the @finish"),
   ] {
