@@ -8,10 +8,10 @@ import system
 import ./changes
 import ./drops { kept_time }
 import ./kills
-import ./markers
 import ./parser
 import ./plan { Plan, available_time }
 import ./prompter
+import ./recognition
 import ./report
 import ./retiming { Position, Retiming }
 import ./script { Place, Script, Segment }
@@ -48,7 +48,7 @@ type Failure { exit: Exit, message: Text }
 
 // This goes by what's in the file, since a script that arrives through a pipe has no name.
 fn holds_a_script(path: Path) -> Bool {
-  io.stat(path) is some(stat) and stat.kind is :file and markers.has_any(io.read(path))
+  io.stat(path) is some(stat) and stat.kind is :file and recognition.is_script(io.read(path))
 }
 
 // The prompter copy has lost its markings and its drops, so it mustn't replace a script.
