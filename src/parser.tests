@@ -1,12 +1,10 @@
 import ./clock { minute, second }
+import ./one_story { in_story, outline }
 import ./passage { Passage }
 
-// Wraps some lines, of which the first is line 5. ANNA takes a second a word, and BEN half that.
-fn in_story(lines: Str) -> Text {
-  "@presenter ANNA 60\n@presenter BEN 120\n@start 0:00:00\n@story One\n{lines}\n@finish 0:10:00\n"
-}
+fn segment_of(lines: Str) -> Segment { parse(in_story(lines)).segments[0] }
 
-fn passages_of(lines: Str) -> List<Passage> { parse(in_story(lines)).segments[0].passages }
+fn passages_of(lines: Str) -> List<Passage> { segment_of(lines).passages }
 
 fn item_seconds(lines: Str) -> List<Int> {
   passages_of(lines).flat_map(passage => passage.items.map(item => item.length() / second))
@@ -153,26 +151,22 @@ test "a paragraph's place is the line where its name, or a direction before that
     == [(4, 0), (5, 0), (6, 1), (7, 2)]
 }
 
-// Gives each passage's priority, or 0 if it has to stay, and its seconds.
-fn outline(lines: Str) -> List<(Int, Int)> {
-  passages_of(lines).map(passage => (passage.priority() else 0, passage.length() / second))
-}
-
 test "optional passages stay apart, even side by side" {
-  expect outline("ANNA: a\n@optional 1\nb c\n@end\n@optional 1\n@pictures 0:05\nd\n@end\n@end\ne")
-    == [(0, 1), (1, 2), (1, 5), (0, 1)]
+  expect outline(
+    segment_of("ANNA: a\n@optional 1\nb c\n@end\n@optional 1\n@pictures 0:05\nd\n@end\n@end\ne")
+  ) == [(0, 1), (1, 2), (1, 5), (0, 1)]
 }
 
 test "an optional clip takes its introduction with it" {
   clip = "@optional 2\n@clip 0:10\n@end"
-  expect outline("ANNA: a\n\nb c\n\n[ROLL VT]\n{clip}\nd") == [(0, 1), (2, 12), (0, 1)]
-  expect outline("@pictures 0:05\nANNA: a\n@end\n{clip}") == [(2, 15)]
+  expect outline(segment_of("ANNA: a\n\nb c\n\n[ROLL VT]\n{clip}\nd")) == [(0, 1), (2, 12), (0, 1)]
+  expect outline(segment_of("@pictures 0:05\nANNA: a\n@end\n{clip}")) == [(2, 15)]
 
   // The introduction still has a clip to lead into.
-  expect outline("ANNA: a\n@clip 0:03\n{clip}") == [(0, 4), (2, 10)]
+  expect outline(segment_of("ANNA: a\n@clip 0:03\n{clip}")) == [(0, 4), (2, 10)]
 
   // Another story's words are no introduction.
-  expect outline("ANNA: a\n@story Two\n{clip}") == [(0, 1), (2, 10)]
+  expect outline(segment_of("ANNA: a\n@story Two\n{clip}")) == [(0, 1), (2, 10)]
 }
 
 test "markings that would part a clip from its introduction are refused" {
@@ -189,25 +183,25 @@ test "markings that would part a clip from its introduction are refused" {
 test "a paragraph with no words is no introduction, and hides none" {
   between =
     each("[ROLL VT].", "...", "---", "“ ”", "BEN: —", "\u{200b}", "@pictures 0:00\n...\n@end")
-  expect outline("ANNA: a b\n\n{between}\n@optional 1\n@clip 0:10\n@end") == [(1, 12)]
+  expect outline(segment_of("ANNA: a b\n\n{between}\n@optional 1\n@clip 0:10\n@end")) == [(1, 12)]
   expect mistake_in(in_story("@optional 1\nANNA: a\n@end\n{between}\n@clip 0:05"))
     .ends_with("this clip and its introduction have to be in the same @optional passage")
 }
 
 test "a row of signs is no introduction, but a figure is one" {
   clip = "@optional 1\n@clip 0:10\n@end"
-  expect outline("ANNA: a b\n\n{each("===", "+++")}\n{clip}") == [(1, 12)]
-  expect outline("ANNA: a b\n\n{each("21", "½", "é ñ")}\n{clip}") == [(0, 2), (1, 12)]
+  expect outline(segment_of("ANNA: a b\n\n{each("===", "+++")}\n{clip}")) == [(1, 12)]
+  expect outline(segment_of("ANNA: a b\n\n{each("21", "½", "é ñ")}\n{clip}")) == [(0, 2), (1, 12)]
 }
 
 test "a row of signs that divides the page takes no time" {
-  expect outline("ANNA: a b{each("\n", "\n\n")}{"=".repeat(60)}") == [(0, 2)]
+  expect outline(segment_of("ANNA: a b{each("\n", "\n\n")}{"=".repeat(60)}")) == [(0, 2)]
 }
 
 test "pictures with no speech over them are no introduction" {
   pictures = "@pictures 0:05\n{each("", "[MIX TO MAP]")}\n@end"
-  expect outline("ANNA: a\n{pictures}\n@optional 1\n@clip 0:10\n@end") == [(1, 16)]
-  expect outline("{pictures}\n@optional 1\n@clip 0:10\n@end") == [(0, 5), (1, 10)]
+  expect outline(segment_of("ANNA: a\n{pictures}\n@optional 1\n@clip 0:10\n@end")) == [(1, 16)]
+  expect outline(segment_of("{pictures}\n@optional 1\n@clip 0:10\n@end")) == [(0, 5), (1, 10)]
   expect mistake_in(in_story("@optional 1\nANNA: a\n@end\n{pictures}\n@clip 0:05"))
     == "11: this clip and its introduction have to be in the same @optional passage"
 }
