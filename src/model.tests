@@ -365,6 +365,8 @@ fn Section.left_from(self, place: Int, start: Int) -> Section {
   Section { ..self, stories, start, place }
 }
 
+fn is_to_come(line: Int, place: Int?) -> Bool { place is not some(from) or line >= from }
+
 fn clip_lines(parts: [Placed]) -> List<Int> {
   parts.filter(placed => placed.part is :clip(_)).map(placed => placed.line)
 }
@@ -415,11 +417,11 @@ fn mark_to_hold(parts: [Placed], words: Int, lines: [Int]) -> Mark? {
   none
 }
 
-fn PlacedStory.after_kills(self, lines: [Int], place: Int) -> PlacedStory {
+fn PlacedStory.after_kills(self, lines: [Int], place: Int?) -> PlacedStory {
   held = range_of(@parts.size).filter_map(words => mark_to_hold(@parts, words, lines))
   var story = PlacedStory { ..self, parts: [], held }, saved = Map<Int, Int>()
   for at, placed in @parts {
-    if placed.line >= place and killer(@parts, at, lines) is some(line) {
+    if is_to_come(placed.line, place) and killer(@parts, at, lines) is some(line) {
       saved.get_or_insert(line, 0) += placed.part.length(ticks_a_second)
       continue
     }
@@ -432,7 +434,7 @@ fn PlacedStory.after_kills(self, lines: [Int], place: Int) -> PlacedStory {
   for line, ticks in saved {
     is_last = @parts.any(placed => killed_with_passage(@parts, placed, lines).last() == line)
     has_introduction = range_of(@parts.size).any(at => {
-      @parts[at].line >= place
+      is_to_come(@parts[at].line, place)
         and introduced_by(@parts, at).first() == line
         and killer(@parts, at, lines) == line
     })
@@ -453,15 +455,15 @@ fn PlacedStory.after_kills(self, lines: [Int], place: Int) -> PlacedStory {
 
 fn range_of(size: Size) -> List<Int> { List.filled_by(size, at => at) }
 
-fn Section.after_kills(self, lines: [Int], place: Int) -> Section {
-  to_come = lines.filter(line => line >= place)
+fn Section.after_kills(self, lines: [Int], place: Int?) -> Section {
+  to_come = lines.filter(line => is_to_come(line, place))
   Section { ..self, stories: @stories.map(story => story.after_kills(to_come, place)) }
 }
 
 // Takes a section as it's written, as it is after the kills, and what's left of that.
-fn model_changes(whole: Section, remaining: Section, left: Section, place: Int) -> Text {
+fn model_changes(whole: Section, remaining: Section, left: Section, place: Int?) -> Text {
   var marks = parts_of(remaining.stories)
-    .filter(placed => placed.line >= place)
+    .filter(placed => is_to_come(placed.line, place))
     .filter_map(placed => placed.mark)
   marks.dedup()
   marks.append(remaining.stories.flat_map(story => story.held))
@@ -496,8 +498,8 @@ pub fn Model.retimed(self, place: Int, share: u8, killed: [Int] = []) -> (Text, 
 }
 
 fn Model.add_after_kills(edit self, whole: Section, killed: [Int]) {
-  remaining = whole.after_kills(killed, 0)
-  @add_section(remaining, model_changes(whole, remaining, remaining, 0))
+  remaining = whole.after_kills(killed, none)
+  @add_section(remaining, model_changes(whole, remaining, remaining, none))
 }
 
 pub fn Model.after_kills(self, killed: [Int]) -> Model {
@@ -561,12 +563,12 @@ test "retiming from every line matches a plain model" (bulletin: Bulletin, share
 }
 
 // Looks at the prompter copy itself, whatever the model's rules for kills say.
-fn check_clips_and_introductions(whole: Model, killed: [Int], place: Int, prompted: Str) {
+fn check_clips_and_introductions(whole: Model, killed: [Int], place: Int?, prompted: Str) {
   for line in killed { expect not prompted.contains(" of {line}]") }
   for story in whole.sections.flat_map(section => section.stories) {
     for at, words in story.parts {
       row = introduced_by(story.parts, at)
-      if words.line >= place and not row.is_empty() {
+      if is_to_come(words.line, place) and not row.is_empty() {
         expect prompted.contains("\{{words.line}.")
           == row.any(line => prompted.contains(" of {line}]"))
       }
@@ -574,35 +576,38 @@ fn check_clips_and_introductions(whole: Model, killed: [Int], place: Int, prompt
   }
 }
 
-fn check_killed_passages(whole: Model, killed: [Int], place: Int, prompted: Str) {
+fn check_killed_passages(whole: Model, killed: [Int], place: Int?, prompted: Str) {
   parts = whole.sections.flat_map(section => parts_of(section.stories))
   for placed in parts {
     clips = clip_lines(marked_with(parts, placed.mark else continue))
-    if not clips.is_empty() and clips.all(line => line >= place and killed.has(line)) {
+    if not clips.is_empty() and clips.all(line => is_to_come(line, place) and killed.has(line)) {
       expect not placed.texts().any(text => prompted.contains(text))
     }
   }
 }
 
-// A place of 0 means that it isn't retimed.
-fn compare_kills_with_model(whole: Model, killed: [Int], place: Int, share: u8) {
+fn compare_kills_at(whole: Model, killed: [Int], place: Int?, share: u8) {
   script = parser.parse(whole.source())
   names = killed.map(line => "{line}")
   from: Place? = script.places.first_where(found => found.line == place)
   remaining = kills.apply(script.segments, names, from)
-  (at, model) = if place == 0 {
-    ("", whole.after_kills(killed))
-  } else {
-    whole.retimed(place, share, killed)
+  (at, model) = match place {
+    some(line) => whole.retimed(line, share, killed)
+    none => ("", whole.after_kills(killed))
   }
 
-  retimed = from.map(_ => Retiming(remaining, Position(script, "{place}", at)))
+  retimed = place.map(line => Retiming(remaining, Position(script, "{line}", at)))
   plans = (retimed?.segments else remaining).map(segment => Plan(segment))
   prompted = prompter.write(script.title, plans, :as_written)
   expect sheet_for(script, plans, retimed) == model.sheet
   expect prompted == model.prompter_copy()
   check_clips_and_introductions(whole, killed, place, prompted)
   check_killed_passages(whole, killed, place, prompted)
+}
+
+fn compare_kills_with_model(whole: Model, killed: [Int], share: u8) {
+  compare_kills_at(whole, killed, none, share)
+  for line in whole.places() { compare_kills_at(whole, killed, line, share) }
 }
 
 test "kills match a plain model, from the top and from every place" (
@@ -612,9 +617,7 @@ test "kills match a plain model, from the top and from every place" (
 ) {
   set_time_limit(120s)
   whole = Model(bulletin)
-  for place in [0] + whole.places() {
-    compare_kills_with_model(whole, whole.pick_clips(bits), place, share)
-  }
+  compare_kills_with_model(whole, whole.pick_clips(bits), share)
 }
 
 test "what can't be seen at the start of a line changes nothing" (bulletin: Bulletin) {
@@ -638,17 +641,16 @@ test "a marker that has run on from the line above is never lost" (bulletin: Bul
   }
 }
 
+fn any_marking() -> Marking { each(Marking.required, :optional(1, false), :as_before) }
+
 fn any_part() -> (Part, Marking) {
-  (
-    each(Part.talk(:anna, 2), :live(:punctuation(:ben)), :clip(3)),
-    each(Marking.required, :optional(1, false), :as_before),
-  )
+  (each(Part.talk(:anna, 2), :live(:punctuation(:ben)), :clip(3)), any_marking())
 }
 
 // Generated stories seldom have a run of clips, or a choice between passages of one priority.
 test "every story of three parts and a clip matches the model" {
   set_time_limit(120s)
-  last = (Part.clip(2), each(Marking.required, :optional(1, false), :as_before))
+  last = (Part.clip(2), any_marking())
   story: Story = [any_part(), any_part(), any_part(), last]
   stretch = Stretch { stories: [story], share: each(0, 150), break_seconds: 0 }
   compare_with_model(Bulletin { start: 0, stretches: [stretch] })
@@ -656,7 +658,7 @@ test "every story of three parts and a clip matches the model" {
 
 test "every story of two parts and a clip matches the model when it's retimed" {
   set_time_limit(120s)
-  last = (Part.clip(2), each(Marking.required, :optional(1, false), :as_before))
+  last = (Part.clip(2), any_marking())
   next: Story = [(:talk(:ben, 0), :optional(1, true))]
   stretch = Stretch {
     stories: [[any_part(), any_part(), last], next],
@@ -681,16 +683,12 @@ pub fn row_with_optional_middle() -> Bulletin {
   Bulletin { start: 0, stretches: [Stretch { stories: [story], share: 150, break_seconds: 0 }] }
 }
 
-fn any_marking() -> Marking { each(Marking.required, :optional(1, false), :as_before) }
-
 fn compare_every_choice_of_kills(story: Story) {
   next: Story = [(:talk(:ben, 0), :optional(1, true))]
   stretch = Stretch { stories: [story, next], share: 120, break_seconds: 0 }
   whole = Model(Bulletin { start: 0, stretches: [stretch] })
   for bits in 1..1 << whole.pick_clips(0xffff).size {
-    for place in [0] + whole.places() {
-      compare_kills_with_model(whole, whole.pick_clips(u16(bits)), place, 100)
-    }
+    compare_kills_with_model(whole, whole.pick_clips(u16(bits)), 100)
   }
 }
 
