@@ -2,7 +2,7 @@
 import server/scenarios {
   CommandResult, check_all_or_nothing, read_file, read_file_bytes, run_command, write_file,
 }
-import ./model { Bulletin, Model, row_with_optional_middle }
+import ./model { Bulletin, Model, Story, Stretch }
 
 // ANNA takes half a second a word.
 const bulletin = """
@@ -899,6 +899,18 @@ test "a run with kills has the model's exit code, sheet and saved copy" (
   bits: u16,
 ) with scenarios {
   compare_run_with_kills(generated, bits)
+}
+
+// Generated scripts seldom have a kill that makes a passage stay, as this one's first clip's does.
+fn row_with_optional_middle() -> Bulletin {
+  story: Story = [
+    (:talk(:anna, 0), :required),
+    (:clip(1), :required),
+    (:clip(2), :optional(1, false)),
+    (:clip(3), :required),
+  ]
+
+  Bulletin { start: 0, stretches: [Stretch { stories: [story], share: 150, break_seconds: 0 }] }
 }
 
 test "the kills in a row of clips are carried out as the model's are" with scenarios {

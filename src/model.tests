@@ -1,43 +1,36 @@
-// Compares whole generated scripts with a plain model. The model counts in exact ticks, and drops
-// as an editor would: by priority until it fits, and then putting back what there's room for.
+// A plain model of the whole program, which shares no code with it. It writes a script for a
+// generated bulletin, and says what should come of that. It counts in exact ticks, and drops as an
+// editor would: by priority until it fits, and then putting back what there's room for.
 import unicode
-import ./changes
-import ./kills
-import ./parser
-import ./plan { Plan }
-import ./prompter
-import ./report
-import ./retiming { Position, Retiming }
-import ./script { Place, Script }
 
 const ticks_a_second = 21
 
-table Reader | label: Str | ticks_a_word: Int {
-  anna       | "ANNA"     | 7  // 180 words a minute
-  ben        | "BEN"      | 9  // 140 words a minute
+pub table Reader | label: Str | ticks_a_word: Int {
+  anna           | "ANNA"     | 7  // 180 words a minute
+  ben            | "BEN"      | 9  // 140 words a minute
 }
 
 type Small = Int where 0 <= it <= 9
 type Rank = Int where 1 <= it <= 3
-type Paragraph = said(Reader, extra_words: Small) | direction | punctuation(Reader)
+pub type Paragraph = said(Reader, extra_words: Small) | direction | punctuation(Reader)
 type Paragraphs = List<Paragraph> where it.size <= 4
 
-type Part =
+pub type Part =
   | talk(Reader, extra_words: Small)
   | live(Paragraph)
   | pictures(Small, Paragraphs)
   | clip(Small)
 
-type Marking = required | optional(Rank, has_label: Bool) | as_before
-type Story = List<(Part, Marking)>
+pub type Marking = required | optional(Rank, has_label: Bool) | as_before
+pub type Story = List<(Part, Marking)>
 type Stories = List<Story> where it.size <= 4
 
 // The share sets the time available, from nothing to a little more than the stories need.
-type Stretch { stories: Stories, share: u8, break_seconds: Small }
+pub data Stretch { stories: Stories, share: u8, break_seconds: Small }
 type Stretches = List<Stretch> where 1 <= it.size <= 3
 type SecondOfDay = Int where 0 <= it < 86_400
 
-pub type Bulletin { start: SecondOfDay, stretches: Stretches }
+pub data Bulletin { start: SecondOfDay, stretches: Stretches }
 
 // What's said has four words and the extra ones. The hint tells it from any other paragraph.
 fn Paragraph.text(self, tag: Str) -> Text {
@@ -73,12 +66,12 @@ fn Part.length(self, units_a_second: Int) -> Int {
 }
 
 // An @optional line.
-type Mark { rank: Rank, label: Text, line: Int }
+pub data Mark { rank: Rank, label: Text, line: Int }
 
 // A part, with the line that it starts on.
-type Placed { part: Part, line: Int, mark: Mark? }
+pub data Placed { part: Part, line: Int, mark: Mark? }
 
-fn Placed.texts(self) -> List<Text> {
+pub fn Placed.texts(self) -> List<Text> {
   paragraphs = @part.paragraphs()
   List.filled_by(paragraphs.size, at => paragraphs[at].text("{@line}.{at}"))
 }
@@ -114,7 +107,7 @@ fn length_of(parts: [Placed], units_a_second: Int = ticks_a_second) -> Int {
   parts.sum(placed => placed.part.length(units_a_second))
 }
 
-fn marked_with(parts: [Placed], mark: Mark) -> List<Placed> {
+pub fn marked_with(parts: [Placed], mark: Mark) -> List<Placed> {
   parts.filter(placed => placed.mark == mark)
 }
 
@@ -165,7 +158,7 @@ fn story_title(at: Int) -> Text { "Story {at / 2}" }
 
 // A story, with the line of its @story, its lines in the list of kills, and the marks of the
 // passages that those kills hold.
-type PlacedStory {
+pub data PlacedStory {
   title: Text,
   line: Int,
   parts: List<Placed>,
@@ -174,7 +167,7 @@ type PlacedStory {
 }
 
 // What's on air between two times. It has a place if it's on a retimed sheet.
-type Section {
+pub data Section {
   stories: List<PlacedStory>,
   start: Int,
   deadline: Int,
@@ -182,7 +175,7 @@ type Section {
   place: Int? = none,
 }
 
-fn parts_of(stories: [PlacedStory]) -> List<Placed> { stories.flat_map(story => story.parts) }
+pub fn parts_of(stories: [PlacedStory]) -> List<Placed> { stories.flat_map(story => story.parts) }
 
 fn Section.drops(self) -> List<Mark> { model_drops(parts_of(@stories), @deadline - @start) }
 
@@ -234,14 +227,14 @@ fn model_drop_line(stories: [PlacedStory], mark: Mark) -> Text {
 
 // A script, and all that should come of it.
 pub type Model {
-  lines: List<Text> = ["@programme News", "@presenter ANNA 180", "@presenter BEN 140"],
+  pub readonly lines: List<Text> = ["@programme News", "@presenter ANNA 180", "@presenter BEN 140"],
   pub readonly sheet: Text = "News\n",
   blocks: List<Text> = ["News"],
   pub readonly overruns: Bool = false,
-  sections: List<Section> = [],
+  pub readonly sections: List<Section> = [],
 
   // A clip that should be refused is left out of the script, and ends one of these instead.
-  refused: List<List<Text>> = [],
+  pub readonly refused: List<List<Text>> = [],
 }
 
 pub fn Model.source(self) -> Text { @lines.join("\n") }
@@ -365,14 +358,14 @@ fn Section.left_from(self, place: Int, start: Int) -> Section {
   Section { ..self, stories, start, place }
 }
 
-fn is_to_come(line: Int, place: Int?) -> Bool { place is not some(from) or line >= from }
+pub fn is_to_come(line: Int, place: Int?) -> Bool { place is not some(from) or line >= from }
 
-fn clip_lines(parts: [Placed]) -> List<Int> {
+pub fn clip_lines(parts: [Placed]) -> List<Int> {
   parts.filter(placed => placed.part is :clip(_)).map(placed => placed.line)
 }
 
 // The lines of the clips that the part at `words` introduces.
-fn introduced_by(parts: [Placed], words: Int) -> List<Int> {
+pub fn introduced_by(parts: [Placed], words: Int) -> List<Int> {
   if not parts[words].part.is_spoken() { return [] }
   clip_lines(parts[words + 1..].split_where(placed => placed.part.is_spoken()).list()[0])
 }
@@ -512,265 +505,4 @@ pub fn Model.after_kills(self, killed: [Int]) -> Model {
 pub fn Model.pick_clips(self, bits: u16) -> List<Int> {
   lines = @sections.flat_map(section => clip_lines(parts_of(section.stories)))
   range_of(lines.size).filter(at => ((bits >> (at % 16)) & 1) == 1).map(at => lines[at])
-}
-
-fn sheet_for(script: Script, plans: [Plan], retimed: Retiming? = none) -> Text {
-  report.write(script.title, plans, changes.list_all(script.segments, plans), retimed)
-}
-
-fn compare_with_model(bulletin: Bulletin) {
-  model = Model(bulletin)
-  script = parser.parse(model.source())
-  plans = script.segments.map(segment => Plan(segment))
-  expect sheet_for(script, plans) == model.sheet
-  expect prompter.write(script.title, plans, :as_written) == model.prompter_copy()
-  expect prompter.write(script.title, plans, :in_words)
-    == model.prompter_copy().replace("} 21 [", "} twenty-one [")
-
-  for lines in model.refused {
-    expect parser.parse(lines.join("\n")) fails parser.Mistake {
-      line: lines.size,
-      message: "this clip and its introduction have to be in the same @optional passage",
-    }
-  }
-}
-
-test "the timing sheet and the prompter copy match a plain model" (bulletin: Bulletin) {
-  compare_with_model(bulletin)
-}
-
-fn compare_retimings_with_model(bulletin: Bulletin, share: u8) {
-  whole = Model(bulletin)
-  script = parser.parse(whole.source())
-  places = whole.places()
-  for line in 0..=whole.lines.size + 1 {
-    if not places.has(line) {
-      expect not script.places.any(place => place.line == line)
-      continue
-    }
-
-    (at, model) = whole.retimed(line, share)
-    retimed = Retiming(script.segments, Position(script, "{line}", at))
-    plans = retimed.segments.map(segment => Plan(segment))
-    expect sheet_for(script, plans, retimed) == model.sheet
-    expect prompter.write(script.title, plans, :as_written) == model.prompter_copy()
-  }
-}
-
-test "retiming from every line matches a plain model" (bulletin: Bulletin, share: u8) {
-  set_time_limit(120s)
-  compare_retimings_with_model(bulletin, share)
-}
-
-// Looks at the prompter copy itself, whatever the model's rules for kills say.
-fn check_clips_and_introductions(whole: Model, killed: [Int], place: Int?, prompted: Str) {
-  for line in killed { expect not prompted.contains(" of {line}]") }
-  for story in whole.sections.flat_map(section => section.stories) {
-    for at, words in story.parts {
-      row = introduced_by(story.parts, at)
-      if is_to_come(words.line, place) and not row.is_empty() {
-        expect prompted.contains("\{{words.line}.")
-          == row.any(line => prompted.contains(" of {line}]"))
-      }
-    }
-  }
-}
-
-fn check_killed_passages(whole: Model, killed: [Int], place: Int?, prompted: Str) {
-  parts = whole.sections.flat_map(section => parts_of(section.stories))
-  for placed in parts {
-    clips = clip_lines(marked_with(parts, placed.mark else continue))
-    if not clips.is_empty() and clips.all(line => is_to_come(line, place) and killed.has(line)) {
-      expect not placed.texts().any(text => prompted.contains(text))
-    }
-  }
-}
-
-fn compare_kills_at(whole: Model, killed: [Int], place: Int?, share: u8) {
-  script = parser.parse(whole.source())
-  names = killed.map(line => "{line}")
-  from: Place? = script.places.first_where(found => found.line == place)
-  remaining = kills.apply(script.segments, names, from)
-  (at, model) = match place {
-    some(line) => whole.retimed(line, share, killed)
-    none => ("", whole.after_kills(killed))
-  }
-
-  retimed = place.map(line => Retiming(remaining, Position(script, "{line}", at)))
-  plans = (retimed?.segments else remaining).map(segment => Plan(segment))
-  prompted = prompter.write(script.title, plans, :as_written)
-  expect sheet_for(script, plans, retimed) == model.sheet
-  expect prompted == model.prompter_copy()
-  check_clips_and_introductions(whole, killed, place, prompted)
-  check_killed_passages(whole, killed, place, prompted)
-}
-
-fn compare_kills_with_model(whole: Model, killed: [Int], share: u8) {
-  compare_kills_at(whole, killed, none, share)
-  for line in whole.places() { compare_kills_at(whole, killed, line, share) }
-}
-
-test "kills match a plain model, from the top and from every place" (
-  bulletin: Bulletin,
-  bits: u16,
-  share: u8,
-) {
-  set_time_limit(120s)
-  whole = Model(bulletin)
-  compare_kills_with_model(whole, whole.pick_clips(bits), share)
-}
-
-test "what can't be seen at the start of a line changes nothing" (bulletin: Bulletin) {
-  model = Model(bulletin)
-  for unseen in ["\u{feff}", "\u{200b}", " \u{200e}\u{a0}", "\u{2060}\t"] {
-    lines = model.lines.map(line => "{unseen}{line}")
-    expect parser.parse(lines.join("\n")) == parser.parse(model.source())
-  }
-}
-
-test "a marker that has run on from the line above is never lost" (bulletin: Bulletin, pick: Size) {
-  lines = Model(bulletin).lines.filter(line => not line.is_empty())
-  marked = List.filled_by(lines.size - 1, at => at + 1).filter(at => lines[at].starts_with("@"))
-  at = marked[pick % marked.size]
-
-  // The last two end a line in some editors, so a note doesn't reach past them.
-  for gap in [" ", "", " [ROLL VT]", "\n// note\u{2028}", "\n// note\u{2029}"] {
-    expect parser.parse(
-      lines[..at].join("\n") + gap + lines[at..].join("\n")
-    ) fails parser.Mistake { .. }
-  }
-}
-
-fn any_marking() -> Marking { each(Marking.required, :optional(1, false), :as_before) }
-
-fn any_part() -> (Part, Marking) {
-  (each(Part.talk(:anna, 2), :live(:punctuation(:ben)), :clip(3)), any_marking())
-}
-
-// Generated stories seldom have a run of clips, or a choice between passages of one priority.
-test "every story of three parts and a clip matches the model" {
-  set_time_limit(120s)
-  last = (Part.clip(2), any_marking())
-  story: Story = [any_part(), any_part(), any_part(), last]
-  stretch = Stretch { stories: [story], share: each(0, 150), break_seconds: 0 }
-  compare_with_model(Bulletin { start: 0, stretches: [stretch] })
-}
-
-test "every story of two parts and a clip matches the model when it's retimed" {
-  set_time_limit(120s)
-  last = (Part.clip(2), any_marking())
-  next: Story = [(:talk(:ben, 0), :optional(1, true))]
-  stretch = Stretch {
-    stories: [[any_part(), any_part(), last], next],
-    share: 150,
-    break_seconds: 0,
-  }
-
-  for share in [0, 100, 255] {
-    compare_retimings_with_model(Bulletin { start: 0, stretches: [stretch] }, u8(share))
-  }
-}
-
-// Generated scripts seldom have a kill that makes a passage stay, as this one's first clip's does.
-pub fn row_with_optional_middle() -> Bulletin {
-  story: Story = [
-    (:talk(:anna, 0), :required),
-    (:clip(1), :required),
-    (:clip(2), :optional(1, false)),
-    (:clip(3), :required),
-  ]
-
-  Bulletin { start: 0, stretches: [Stretch { stories: [story], share: 150, break_seconds: 0 }] }
-}
-
-fn compare_every_choice_of_kills(story: Story) {
-  next: Story = [(:talk(:ben, 0), :optional(1, true))]
-  stretch = Stretch { stories: [story, next], share: 120, break_seconds: 0 }
-  whole = Model(Bulletin { start: 0, stretches: [stretch] })
-  for bits in 1..1 << whole.pick_clips(0xffff).size {
-    compare_kills_with_model(whole, whole.pick_clips(u16(bits)), 100)
-  }
-}
-
-test "every choice of kills from an introduction, a part and two clips matches the model" {
-  set_time_limit(120s)
-  story: Story = [
-    (:talk(:anna, 2), each(Marking.required, :optional(2, false))),
-    (each(Part.talk(:ben, 0), :pictures(1, []), :clip(4)), any_marking()),
-    (:clip(3), any_marking()),
-    (:clip(2), any_marking()),
-  ]
-
-  compare_every_choice_of_kills(story)
-}
-
-test "every choice of kills from three clips with parts between them matches the model" {
-  set_time_limit(120s)
-  after = each(Part.talk(:ben, 0), :pictures(1, [:direction]))
-  story: Story = [
-    (:talk(:anna, 2), :required),
-    (:clip(3), each(Marking.required, :optional(2, false))),
-    (after, any_marking()),
-    (:clip(2), any_marking()),
-    (after, :as_before),
-    (:clip(4), each(Marking.required, :as_before)),
-  ]
-
-  compare_every_choice_of_kills(story)
-}
-
-test "every choice of kills from a row of four clips matches the model" {
-  set_time_limit(120s)
-  story: Story = [
-    (:talk(:anna, 2), :required),
-    (:clip(1), :required),
-    (:clip(4), each(Marking.required, :optional(1, true))),
-    (:live(:direction), any_marking()),
-    (:clip(3), any_marking()),
-    (:clip(2), any_marking()),
-  ]
-
-  compare_every_choice_of_kills(story)
-}
-
-// Generated stories seldom add up to a whole second from fractions.
-test "stories that run to thirds of a second are due when the model says" {
-  var stories = List<Story>()
-  for _ in 0..4 { stories.push([(:talk(:anna, each(0, 1, 2)), :required)]) }
-  stretch = Stretch { stories, share: 255, break_seconds: 0 }
-  compare_retimings_with_model(Bulletin { start: 0, stretches: [stretch] }, 0)
-}
-
-const any_lines = [
-  "@story S",
-  "@clip 0:09",
-  "@pictures 0:02",
-  "@optional 1",
-  "@optional 2",
-  "@end",
-  "",
-  "[CAM 1]",
-  "A: £5m \{hint}",
-  "more words",
-  "@break 0:00:05 0:00",
-  "[",
-  "]",
-]
-
-test "any lines are either refused or timed, without a panic" (
-  choices: List<u8>,
-  noise: Text,
-  pick: Size,
-) {
-  middle = choices.map(choice => any_lines[Int(choice) % any_lines.size]).join("\n")
-  source = "@presenter A 9\n@start 0:00:00\n@story S\nA: {noise}\n{middle}\n@finish 0:00:09"
-  script = parser.parse(source) catch _ { return }
-  plans = script.segments.map(segment => Plan(segment))
-  expect sheet_for(script, plans).contains("(Finish)")
-  expect prompter.write(none, plans, :in_words).ends_with("== 00:00:09 Finish ==\n")
-
-  position = Position(script, "{script.places[pick % script.places.size].line}", "0:00:07")
-  retimed = Retiming(script.segments, position)
-  expect sheet_for(script, retimed.segments.map(segment => Plan(segment)), retimed)
-    .starts_with("00:00:07 to ")
 }

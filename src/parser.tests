@@ -1,4 +1,5 @@
 import ./clock { minute, second }
+import ./model { Bulletin, Model }
 import ./one_story { in_story, outline }
 import ./passage { Passage }
 
@@ -351,6 +352,25 @@ test "no name with its colon, and no note, is ever speech, whatever lies around 
 
 test "a byte-order mark, as where two files were joined, doesn't hide a marker or a name" {
   expect item_seconds("ANNA: a\n\u{feff}@clip 1:35\n\u{feff}BEN: b c") == [1, 95, 1]
+}
+
+test "what can't be seen at the start of a line changes nothing" (bulletin: Bulletin) {
+  model = Model(bulletin)
+  for unseen in ["\u{feff}", "\u{200b}", " \u{200e}\u{a0}", "\u{2060}\t"] {
+    lines = model.lines.map(line => "{unseen}{line}")
+    expect parse(lines.join("\n")) == parse(model.source())
+  }
+}
+
+test "a marker that has run on from the line above is never lost" (bulletin: Bulletin, pick: Size) {
+  lines = Model(bulletin).lines.filter(line => not line.is_empty())
+  marked = List.filled_by(lines.size - 1, at => at + 1).filter(at => lines[at].starts_with("@"))
+  at = marked[pick % marked.size]
+
+  // The last two end a line in some editors, so a note doesn't reach past them.
+  for gap in [" ", "", " [ROLL VT]", "\n// note\u{2028}", "\n// note\u{2029}"] {
+    expect parse(lines[..at].join("\n") + gap + lines[at..].join("\n")) fails Mistake { .. }
+  }
 }
 
 test "a mistake in a story names its line" {
