@@ -40,6 +40,15 @@ fn with_tool(scene: fn()) {
   )
 }
 
+// Takes how the message starts. Nothing may be written, to the output or to the prompter copy.
+fn expect_refusal(script: Str, options: Str, start: Str) {
+  with_tool(() => {
+    result = run_command("- --prompter old.txt {options}", input: script)
+    expect result.exit_code == 2 and result.stdout == "" and result.stderr.starts_with(start)
+    expect read_file("old.txt") == "Yesterday"
+  })
+}
+
 test "prints a latest start for every story, and the drops" with scenarios {
   sheet = """
     The Six
@@ -124,23 +133,26 @@ test "the prompter copy leaves out the drops, and the heading of a story that's 
   })
 }
 
-test "the exit code, the sheet and the saved copy match the model's" (generated: Bulletin)
-    with scenarios {
-  model = Model(generated)
+fn expect_run_to_match(model: Model, options: Str = "") {
   with_tool(() => {
-    expect run_command("- --prompter old.txt", input: model.source())
+    expect run_command("- --prompter old.txt {options}", input: model.source())
       == CommandResult { exit_code: if model.overruns { 1 } else { 0 }, stdout: model.sheet }
     expect read_file("old.txt") == model.prompter_copy()
   })
 }
 
+test "the exit code, the sheet and the saved copy match the model's" (generated: Bulletin)
+    with scenarios {
+  expect_run_to_match(Model(generated))
+}
+
 // The first of the stories' lines is line 4. ANNA takes a second a word, and BEN two.
-fn minute_of(stories: Str) -> Text {
-  "@presenter ANNA 60\n@presenter BEN 30\n@start 18:00:00\n{stories}\n@finish 18:01:00\n"
+fn script_of(stories: Str, finish: Str = "18:01:00") -> Text {
+  "@presenter ANNA 60\n@presenter BEN 30\n@start 18:00:00\n{stories}\n@finish {finish}\n"
 }
 
 test "words after a name between two wrapped directions are that presenter's" with scenarios {
-  script = minute_of("@story Floods\nANNA: Thanks. [CAM\n2] BEN [CAM\n3]: Hello there.")
+  script = script_of("@story Floods\nANNA: Thanks. [CAM\n2] BEN [CAM\n3]: Hello there.")
   sheet = """
     18:00:00 to 18:01:00 (Finish)
     Story   Written    Kept  Latest start  If uncut
@@ -171,11 +183,7 @@ test "a misplaced name, note or marking is a bad script, and nothing is written"
     ("@optional 1\nANNA: Here is Jo.\n@end\n[ROLL VT]\n@clip 0:20", "backtime: line 9: this clip"),
   )
 
-  with_tool(() => {
-    result = run_command("- --prompter old.txt", input: minute_of("@story Floods\n{words}"))
-    expect result.exit_code == 2 and result.stdout == "" and result.stderr.starts_with(start)
-    expect read_file("old.txt") == "Yesterday"
-  })
+  expect_refusal(script_of("@story Floods\n{words}"), "", start)
 }
 
 test "prose that only looks like a name or a note is timed" with scenarios {
@@ -194,17 +202,17 @@ test "prose that only looks like a name or a note is timed" with scenarios {
 
     """
   with_tool(() => {
-    expect run_command("-", input: minute_of(story)) == CommandResult { stdout: sheet }
+    expect run_command("-", input: script_of(story)) == CommandResult { stdout: sheet }
   })
 }
 
 // Takes a title and ANNA's words for each story.
-fn minute_of_stories(stories: [(Str, Str)]) -> Text {
-  minute_of(stories.map(((title, words)) => "@story {title}\nANNA: {words}").join("\n"))
+fn stories_of(stories: [(Str, Str)]) -> Text {
+  stories.map(((title, words)) => "@story {title}\nANNA: {words}").join("\n")
 }
 
 test "sums are timed as they're said" with scenarios {
-  script = minute_of_stories([
+  stories = stories_of([
     ("Word", "£50-£60 million"),
     ("Both", "£500k-£1m"),
     ("Small", "£50-£60"),
@@ -226,7 +234,7 @@ test "sums are timed as they're said" with scenarios {
 
     """
   with_tool(() => {
-    expect run_command("-", input: script) == CommandResult { stdout: sheet }
+    expect run_command("-", input: script_of(stories)) == CommandResult { stdout: sheet }
   })
 }
 
@@ -252,9 +260,9 @@ test "--spell-figures words the sums that it knows, and leaves the others" with 
     Fits, with 32 seconds to fill.
 
     """
-  script = minute_of_stories(sums.map(((title, written, _)) => (title, written)))
+  stories = stories_of(sums.map(((title, written, _)) => (title, written)))
   with_tool(() => {
-    expect run_command("- --prompter out.txt --spell-figures", input: script)
+    expect run_command("- --prompter out.txt --spell-figures", input: script_of(stories))
       == CommandResult { stdout: sheet }
     expect read_file("out.txt")
       == sums.map(((title, _, said)) => "== {title} ==\n\nANNA: {said}\n\n").join("")
@@ -273,13 +281,13 @@ test "a range of sums doesn't cost a passage that there's room for" with scenari
 
     """
   with_tool(() => {
-    expect run_command("-", input: minute_of(story).replace("18:01:00", "18:00:12"))
+    expect run_command("-", input: script_of(story, finish: "18:00:12"))
       == CommandResult { stdout: sheet }
   })
 }
 
 test "a measure of four digits isn't timed as a year" with scenarios {
-  script = minute_of_stories([
+  stories = stories_of([
     ("Walk", "It is 1250 miles."),
     ("Bull", "1250kg"),
     ("Fine", "1250 dollars"),
@@ -303,7 +311,7 @@ test "a measure of four digits isn't timed as a year" with scenarios {
 
     """
   with_tool(() => {
-    expect run_command("-", input: script.replace("18:01:00", "18:00:45"))
+    expect run_command("-", input: script_of(stories, finish: "18:00:45"))
       == CommandResult { exit_code: 1, stdout: sheet }
   })
 }
@@ -328,11 +336,11 @@ test "a range of times is timed with its \"to\"" with scenarios {
     OVERRUN of 1 second.
 
     """
-  script = minute_of_stories(ranges.map(((title, written, _)) => (title, written)))
+  stories = stories_of(ranges.map(((title, written, _)) => (title, written)))
   with_tool(() => {
     expect run_command(
       "- --prompter out.txt --spell-figures",
-      input: script.replace("18:01:00", "18:00:28"),
+      input: script_of(stories, finish: "18:00:28"),
     ) == CommandResult { exit_code: 1, stdout: sheet }
     expect read_file("out.txt")
       == ranges.map(((title, _, said)) => "== {title} ==\n\nANNA: {said}\n\n").join("")
@@ -548,7 +556,7 @@ test "a programme is retimed after midnight, without what's over" with scenarios
 }
 
 test "a passage is only back in if something of it is left" with scenarios {
-  script = minute_of("@story S\n@optional 1\n@clip 2:00\n[CAM 1]\n@end\n@optional 2\n@end")
+  script = script_of("@story S\n@optional 1\n@clip 2:00\n[CAM 1]\n@end\n@optional 2\n@end")
   with_tool(() => {
     expect run_command("- --from 7 --at 18:00:59", input: script).stdout
       .contains("Changes from the plan:\n  back in, line 5 - S\nFits")
@@ -621,11 +629,7 @@ test "a bad place or time names its option, and nothing is written" with scenari
     (at_midnight.trim_prefix("@presenter ANNA 60"), "--from 14 --at 0:00:01", "backtime: line 9:"),
   )
 
-  with_tool(() => {
-    result = run_command("- --prompter old.txt {options}", input: script)
-    expect result.exit_code == 2 and result.stdout == "" and result.stderr.starts_with(start)
-    expect read_file("old.txt") == "Yesterday"
-  })
+  expect_refusal(script, options, start)
 }
 
 test "a retimed run's exit code, sheet and saved copy match the model's" (
@@ -638,11 +642,7 @@ test "a retimed run's exit code, sheet and saved copy match the model's" (
   if places.is_empty() { return }
   line = places[pick % places.size]
   (at, model) = whole.retimed(line, share)
-  with_tool(() => {
-    expect run_command("- --prompter old.txt --from {line} --at {at}", input: model.source())
-      == CommandResult { exit_code: if model.overruns { 1 } else { 0 }, stdout: model.sheet }
-    expect read_file("old.txt") == model.prompter_copy()
-  })
+  expect_run_to_match(model, "--from {line} --at {at}")
 }
 
 // ANNA takes a second a word. The clips are on lines 5, 13, 16, 17 and 21.
@@ -875,23 +875,14 @@ test "a bad kill names its option and its line, and nothing is written" with sce
     (with_clips, "--kill five --from Sport --at soon", "backtime: --at: expected"),
   )
 
-  with_tool(() => {
-    result = run_command("- --prompter old.txt {options}", input: script)
-    expect result.exit_code == 2 and result.stdout == "" and result.stderr.starts_with(start)
-    expect read_file("old.txt") == "Yesterday"
-  })
+  expect_refusal(script, options, start)
 }
 
 fn compare_run_with_kills(scripted: Bulletin, bits: u16) {
   whole = Model(scripted)
   killed = whole.pick_clips(bits)
-  command = "- --prompter old.txt" + killed.reversed().map(line => " --kill {line}").join("")
-  model = whole.after_kills(killed)
-  with_tool(() => {
-    expect run_command(command, input: whole.source())
-      == CommandResult { exit_code: if model.overruns { 1 } else { 0 }, stdout: model.sheet }
-    expect read_file("old.txt") == model.prompter_copy()
-  })
+  options = killed.reversed().map(line => "--kill {line}").join(" ")
+  expect_run_to_match(whole.after_kills(killed), options)
 }
 
 test "a run with kills has the model's exit code, sheet and saved copy" (
@@ -918,26 +909,28 @@ test "the kills in a row of clips are carried out as the model's are" with scena
 }
 
 // The report is on line 6, and the goals are on lines 11, 13 and 16.
-const report_and_goals = """
-  @presenter ANNA 60
-  @start 18:00:00
-  @story Floods
-  ANNA: Here is Jo.
-  @optional 1 Report
-  @clip 0:50 River
-  That was her report.
-  @end
-  @story Sport
-  ANNA: Here are the goals.
-  @clip 0:20 City
-  @optional 3 Second
-  @clip 0:15 United
-  @end
-  @optional 2 Third
-  @clip 0:12 Rovers
-  @end
-  @finish 18:00:44
+fn report_and_goals(finish: Str = "18:00:44") -> Text {
   """
+    @presenter ANNA 60
+    @start 18:00:00
+    @story Floods
+    ANNA: Here is Jo.
+    @optional 1 Report
+    @clip 0:50 River
+    That was her report.
+    @end
+    @story Sport
+    ANNA: Here are the goals.
+    @clip 0:20 City
+    @optional 3 Second
+    @clip 0:15 United
+    @end
+    @optional 2 Third
+    @clip 0:12 Rovers
+    @end
+    @finish {finish}
+    """
+}
 
 test "the words about a killed clip go with its passage" with scenarios {
   sheet = """
@@ -953,7 +946,7 @@ test "the words about a killed clip go with its passage" with scenarios {
 
     """
   with_tool(() => {
-    expect run_command("- --kill 6 --prompter out.txt", input: report_and_goals)
+    expect run_command("- --kill 6 --prompter out.txt", input: report_and_goals())
       == CommandResult { stdout: sheet }
     expect read_file("out.txt") is some(text) and text.starts_with("== Sport ==\n")
   })
@@ -978,7 +971,7 @@ test "the words about a killed clip go even if its introduction has been read" w
   with_tool(() => {
     expect run_command(
       "- --kill 6 --from 6 --at 18:00:19 --prompter out.txt",
-      input: report_and_goals,
+      input: report_and_goals(),
     ) == CommandResult { stdout: sheet }
     expect read_file("out.txt") is some(text) and text.starts_with("== Sport ==\n")
   })
@@ -1046,7 +1039,7 @@ test "the first clip of a row is killed, and the next one's passage stays" with 
 
     """
   with_tool(() => {
-    expect run_command("- --kill 11", input: report_and_goals) == CommandResult { stdout: sheet }
+    expect run_command("- --kill 11", input: report_and_goals()) == CommandResult { stdout: sheet }
   })
 }
 
@@ -1064,7 +1057,7 @@ test "the first clip of a row is killed on air, and later passages are still opt
 
     """
   with_tool(() => {
-    expect run_command("- --kill 11 --from 11 --at 18:00:32", input: report_and_goals)
+    expect run_command("- --kill 11 --from 11 --at 18:00:32", input: report_and_goals())
       == CommandResult { exit_code: 1, stdout: sheet }
   })
 }
@@ -1080,7 +1073,7 @@ test "a dropped passage that a kill makes stay is back in" with scenarios {
 
     """
   with_tool(() => {
-    result = run_command("- --kill 11", input: report_and_goals.replace("18:00:44", "18:00:04"))
+    result = run_command("- --kill 11", input: report_and_goals(finish: "18:00:04"))
     expect result.exit_code == 1 and result.stdout.ends_with(ending)
   })
 }
