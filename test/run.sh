@@ -2,15 +2,8 @@
 # Runs the built program on the README's example, and on what the simulated machine can't show.
 set -eu
 project=$(dirname "$0")/..
+. "$project/test/helpers.sh"
 cp "$project/examples/evening.txt" script
-
-expect_exit() {
-  expected=$1
-  shift
-  code=0
-  "$@" || code=$?
-  [ "$code" = "$expected" ] || { echo "$*: exited with $code, not $expected" >&2; exit 1; }
-}
 
 # The sheet is the one that the README shows.
 expect_exit 1 "$PROGRAM" script --prompter copy > sheet

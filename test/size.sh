@@ -1,79 +1,104 @@
 #!/bin/sh
 # Runs the built program on scripts that are thousands of times longer than a real bulletin.
 set -eu
+. "$(dirname "$0")/helpers.sh"
 
-# Takes an opening, some lines to repeat 100,000 times, the exit code, the sheet's last line
-# and any closing.
-check() {
-  awk -v opening="$1" -v lines="$2" -v closing="${5-}" 'BEGIN {
+# Takes a file's name, an opening, some lines to repeat 100,000 times, and any closing. The opening
+# starts on line 3, the reader takes a second a word, and the programme has half an hour.
+write_script() {
+  awk -v opening="$2" -v lines="$3" -v closing="${4-}" 'BEGIN {
     print "@presenter A 60\n@start 18:00:00\n" opening
     for (n = 0; n < 100000; n++) print lines
     print closing "\n@finish 18:30:00"
-  }' > script
-  start=$(date +%s)
-  code=0
-  "$PROGRAM" script --prompter copy > sheet || code=$?
-  echo "took $(( $(date +%s) - start )) s"
-  [ "$code" = "$3" ]
-  [ "$(tail -n 1 sheet)" = "$4" ]
+  }' > "$1"
 }
 
-check '' '@story S\nA: 21 {hint}' 1 'OVERRUN of 198,200 seconds.'
-check '@story S\nA: Look' '@clip 0:01' 1 'OVERRUN of 98,201 seconds.'
+# Takes the exit code, the sheet's last line, a script and any options. It leaves the sheet in the
+# file `sheet`, and the prompter copy in `copy`.
+expect_run() {
+  exit_code=$1 verdict=$2
+  shift 2
+  start=$(date +%s)
+  expect_exit "$exit_code" "$PROGRAM" "$@" --prompter copy > sheet
+  echo "$1 took $(( $(date +%s) - start )) s"
+  [ "$(tail -n 1 sheet)" = "$verdict" ]
+}
 
-# The first 20,000 of those clips are killed, and the rest keep their introduction.
+# Takes how often a pattern has to match, the pattern and a file.
+expect_count() {
+  count=$(grep -o -- "$2" "$3" | wc -l)
+  [ "$count" -eq "$1" ] || { echo "$3 has '$2' $count times, not $1" >&2; exit 1; }
+}
+
+write_script stories '' '@story S\nA: 21 {hint}'
+expect_run 1 'OVERRUN of 198,200 seconds.' stories
+
+# One row of clips. When the first 20,000 are killed, the rest keep their introduction.
+write_script row '@story S\nA: Look' '@clip 0:01'
+expect_run 1 'OVERRUN of 98,201 seconds.' row
 kills=$(awk 'BEGIN { for (line = 5; line < 20005; line++) print "--kill", line }')
-"$PROGRAM" script --prompter copy $kills > sheet || [ $? = 1 ]
-[ "$(grep -c 'saves 0:01.0 - S$' sheet)" -eq 20000 ]
-[ "$(tail -n 1 sheet)" = 'OVERRUN of 78,201 seconds.' ]
-grep -q 'A: Look' copy
+expect_run 1 'OVERRUN of 78,201 seconds.' row $kills
+expect_count 20000 'saves 0:01.0 - S$' sheet
+expect_count 1 'A: Look' copy
 
-check '@story S\nA:' 'one [long] paragraph' 1 'OVERRUN of 198,200 seconds.'
-check '@story S\nA: [x' 'B: one\nlong] paragraph [x' 1 'OVERRUN of 98,200 seconds.' ']'
-check '@story S\nA: [x' 'x] one: é [x' 1 'OVERRUN of 198,200 seconds.' ']'
-check '@story S\nA: a [x\nx] A [x' 'x] [x' 0 'Fits, with 1,798 seconds to fill.' ']: b'
-check '@story S' 'A: Look\n@optional 1\n@clip 0:09\n@end' 0 'On time.'
+# One paragraph, and then three whose directions are all wrapped, around names and colons.
+write_script paragraph '@story S\nA:' 'one [long] paragraph'
+expect_run 1 'OVERRUN of 198,200 seconds.' paragraph
+write_script names_in_directions '@story S\nA: [x' 'B: one\nlong] paragraph [x' ']'
+expect_run 1 'OVERRUN of 98,200 seconds.' names_in_directions
+write_script colons '@story S\nA: [x' 'x] one: é [x' ']'
+expect_run 1 'OVERRUN of 198,200 seconds.' colons
+write_script far_colon '@story S\nA: a [x\nx] A [x' 'x] [x' ']: b'
+expect_run 0 'Fits, with 1,798 seconds to fill.' far_colon
 
-# Retimed from the middle of that story, its next 180 passages come back.
-"$PROGRAM" script --prompter copy --from 200004 --at 18:00:00 > sheet
-[ "$(grep -c '^  back in' sheet)" -eq 180 ]
-[ "$(grep -c '^  priority' sheet)" -eq 49820 ]
-[ "$(grep -c CLIP copy)" -eq 180 ]
+# One story of optional passages, with room for 180 of them.
+write_script passages '@story S' 'A: Look\n@optional 1\n@clip 0:09\n@end'
+expect_run 0 'On time.' passages
+
+# Retimed from its middle, the next 180 come back.
+expect_run 0 'On time.' passages --from 200004 --at 18:00:00
+expect_count 180 '^  back in' sheet
+expect_count 49820 '^  priority' sheet
+expect_count 180 CLIP copy
 
 # Killing the first of those makes room for one more.
-"$PROGRAM" script --prompter copy --from 200004 --at 18:00:00 --kill 200006 > sheet
-grep -q '^  line 200006, saves 0:10.0 - S (and its passage)$' sheet
-[ "$(grep -c '^  priority' sheet)" -eq 49819 ]
-[ "$(grep -c CLIP copy)" -eq 180 ]
+expect_run 0 'On time.' passages --from 200004 --at 18:00:00 --kill 200006
+expect_count 1 '^  line 200006, saves 0:10.0 - S (and its passage)$' sheet
+expect_count 49819 '^  priority' sheet
+expect_count 180 CLIP copy
 
-# A title that 100,000 stories share is refused, and the last of them is reached by its line.
-check '' '@story S\nA: word' 1 'OVERRUN of 98,200 seconds.'
-"$PROGRAM" script --from S --at 18:00:00 2> error || [ $? = 2 ]
-grep -q 'lines 4, 6, .*, 200002 are' error
-"$PROGRAM" script --from 200002 --at 18:29:59 > sheet
-[ "$(tail -n 1 sheet)" = 'On time.' ]
+# A title that every story shares is refused, and the last of them is reached by its line.
+write_script one_title '' '@story S\nA: word'
+expect_run 1 'OVERRUN of 98,200 seconds.' one_title
+expect_run 0 'On time.' one_title --from 200002 --at 18:29:59
+expect_exit 2 "$PROGRAM" one_title --from S --at 18:00:00 2> error
+expect_count 1 'lines 4, 6, .*, 200002 are' error
 
 # One paragraph of 200,000 sums, of which half are spelled and half stay as they're written.
-check '@story S\nA:' '£1m-2m [x] £1000s' 1 'OVERRUN of 998,200 seconds.'
-"$PROGRAM" script --prompter copy --spell-figures > sheet || [ $? = 1 ]
-[ "$(grep -o 'one million to two million pounds \[x\] £1000s' copy | wc -l)" -eq 100000 ]
+write_script sums '@story S\nA:' '£1m-2m [x] £1000s'
+expect_run 1 'OVERRUN of 998,200 seconds.' sums
+expect_run 1 'OVERRUN of 998,200 seconds.' sums --spell-figures
+expect_count 100000 'one million to two million pounds \[x\] £1000s' copy
 
-# Paragraphs of 100,000 ranges of measures and of times, and then one range that long.
-check '@story S\nA:' '1250-1350 km' 1 'OVERRUN of 1,398,200 seconds.'
-check '@story S\nA:' '11.30am-1.15' 1 'OVERRUN of 598,200 seconds.'
-check '@story S\nA: 9am' '{x}-9am' 1 'OVERRUN of 298,202 seconds.'
+# Paragraphs of ranges of measures and of times, and then one range that long.
+write_script measures '@story S\nA:' '1250-1350 km'
+expect_run 1 'OVERRUN of 1,398,200 seconds.' measures
+write_script times '@story S\nA:' '11.30am-1.15'
+expect_run 1 'OVERRUN of 598,200 seconds.' times
+write_script one_range '@story S\nA: 9am' '{x}-9am'
+expect_run 1 'OVERRUN of 298,202 seconds.' one_range
 
-# Each of 10,000 rows loses its first clip, which makes a passage stay, and its last passage.
+# Each of the first 10,000 rows loses its first clip, which holds a passage, and its last passage.
 row='A: Look\n@clip 0:01\n@optional 1\n@clip 0:01\n@end\n@clip 0:01'
-check '@story S' "$row"'\n@optional 2\n@clip 0:01\nThanks\n@end' 1 'OVERRUN of 298,200 seconds.'
+write_script rows '@story S' "$row"'\n@optional 2\n@clip 0:01\nThanks\n@end'
+expect_run 1 'OVERRUN of 298,200 seconds.' rows
 kills=$(awk 'BEGIN { for (at = 5; at < 100005; at += 10) print "--kill", at, "--kill", at + 6 }')
-"$PROGRAM" script --prompter copy $kills > sheet || [ $? = 1 ]
-[ "$(grep -c 'saves 0:02.0 - S (and its passage)$' sheet)" -eq 10000 ]
-[ "$(grep -c '^  back in' sheet)" -eq 10000 ]
-[ "$(tail -n 1 sheet)" = 'OVERRUN of 298,200 seconds.' ]
+expect_run 1 'OVERRUN of 298,200 seconds.' rows $kills
+expect_count 10000 'saves 0:02.0 - S (and its passage)$' sheet
+expect_count 10000 '^  back in' sheet
 
 # That script is recognized when its lines end in carriage returns, and its first is in Latin-1.
-{ printf '// Zo\353\n'; cat script; } | tr '\n' '\r' > mac
+{ printf '// Zo\353\n'; cat rows; } | tr '\n' '\r' > mac
 cp mac before
-"$PROGRAM" script --prompter mac > sheet 2> error || [ $? = 2 ]
+expect_exit 2 "$PROGRAM" rows --prompter mac
 cmp mac before
