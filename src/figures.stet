@@ -10,6 +10,9 @@ fn read_unsigned(text: Str) -> Reading? {
 }
 
 fn read_figure(text: Str, context: Context) -> Reading? {
+  // No figure begins with a letter or a space, so most of a text needn't be tried as each kind.
+  if text.get(0) is some('a'..='z' | 'A'..='Z' | ' ') { return none }
+
   // A full stop may end a sentence, so it only starts a figure such as .5 after a space.
   if text.starts_with(".") and context is not :space { return none }
 

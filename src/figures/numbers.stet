@@ -2,7 +2,7 @@
 import ./magnitudes
 import ./measures
 import ./numerals
-import ./scanning { Number, Reading, scan_fraction, scan_number, strip_word }
+import ./scanning { Number, Reading, scan_fraction, scan_number, starts_with_letter, strip_word }
 
 // Whole hundreds are said as a year is even in a measure, as in "fifteen hundred metres".
 fn as_year_or_quantity(number: Number) -> Text {
@@ -27,6 +27,7 @@ fn read_with_magnitude_or_sign(number: Number) -> Reading? {
 
 // The suffix has to be the number's own, since 20st is a weight.
 fn read_ordinal(number: Number) -> Reading? {
+  if not starts_with_letter(number.rest) { return none }
   words = numerals.ordinal(number.as_quantity())
   rest = try strip_word(number.rest, words.last_bytes(2))
   Reading { words, rest }
